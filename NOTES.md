@@ -1,0 +1,22 @@
+# Notes
+
+## Open questions about the spec
+
+- **Is "happily" a second thing to achieve?** We take it that it is. If it weren't, one correction
+  before the last crossroads would always win, and there'd be nothing to plan. An ogre that lives
+  far away but holds no more fondness than grudges still leaves, in a huff, and that isn't a win.
+- **In what order do the hands stand?** The spec's example swaps the name with the supper while the
+  home becomes the fear. One spin can only do that if those pairs face each other, so the ring is
+  NAME, FEAR, SUPPER, HOME. The questions are still asked in the spec's order.
+
+## Rules that must always hold
+
+1. Every spin moves all four of my answers by exactly the number of hands that was announced.
+2. A grudge or a fondness stays with my words wherever they land, even if I take them back and say
+   them again.
+3. I get one correction between two spins, and it changes only the hand that I chose. A line that
+   the ogre can't use costs me nothing.
+4. I win exactly when, after the last crossroads, it believes it lives far away and is happy.
+5. However I answered and whatever the route, careful talk can still win after the first spin.
+6. When it quotes me, the words are mine, even though it has the question wrong.
+7. The joke is on the ogre, and never on the ceremony or the people who keep it.
