@@ -1,0 +1,63 @@
+// The player's own words, and the ways that the ogre says them back.
+import printf
+import unicode
+
+pub type Phrase {
+  pub readonly words: Text,  // as they were typed, for quoting
+  pub readonly key: Text,    // the same for "the Moon" and "moon", which the ogre can't tell apart
+}
+
+const articles: List<Text> = ["a", "an", "the", "some"]
+
+// Splits a typed line into words that are safe to print.
+pub fn split_words(line: Str) -> List<Text> {
+  unicode.words(line).map(word => printf.replace_control_chars(word))
+}
+
+// Returns the form in which a word is compared: in lower case, with no punctuation around it.
+pub fn bare(word: Str) -> Text {
+  unicode.name_key(unicode.trim_where(word, is_padding)).replace("’", "'")
+}
+
+fn is_padding(c: Char) -> Bool {
+  c is ' ' | '.' | ',' | '!' | '?' | ';' | ':' | '=' | '"' | '“' | '”'
+}
+
+// Returns none if the words are nothing but punctuation.
+pub fn Phrase.of(typed: [Text]) -> Phrase? {
+  joined = typed.join(" ")
+  words = unicode.trim_where(joined, is_padding)
+  if words.is_empty() { return none }
+
+  var parts = unicode.words(words).map(word => bare(word))
+  if parts.size > 1 and articles.has(parts[0]) { _ = parts.remove(0) }
+  Phrase { words, key: parts.join(" ") }
+}
+
+// Returns the words from the ogre's side, so that "my house" becomes "your house".
+pub fn Phrase.echo(self) -> Text {
+  unicode.words(@words).map(word => from_other_side(word)).join(" ")
+}
+
+fn from_other_side(word: Str) -> Text {
+  match word.lower_ascii() {
+    "my" | "our" => "your"
+    "your" => "my"
+    "me" => "you"
+    "you" => "me"
+    "myself" => "yourself"
+    "yourself" => "myself"
+    else => word
+  }
+}
+
+// Returns the words as a form of address, such as "Fried Bananas".
+pub fn Phrase.as_name(self) -> Text {
+  unicode.words(@words).map(word => capitalized(word)).join(" ")
+}
+
+pub fn capitalized(text: Str) -> Text {
+  var rest = text
+  first = rest.next_char() else return ""
+  "{unicode.title_char(first)}{rest}"
+}

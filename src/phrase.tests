@@ -1,0 +1,38 @@
+fn phrase(line: Str) -> Phrase { Phrase.of(split_words(line)) else panic("no words") }
+
+test "the words are kept as typed, without the space and punctuation around them" {
+  expect phrase("  Fried \t bananas, HOT!! ").words == "Fried bananas, HOT"
+  expect phrase("“Ni Luh”").words == "Ni Luh"
+  expect phrase("🍌").words == "🍌"
+}
+
+test "punctuation alone is no answer" {
+  expect Phrase.of(split_words(each("", "   ", "?", "... !"))) is none
+}
+
+test "case and a leading article don't make new words" {
+  expect phrase(each("the Moon", "MOON!", "a  moon")).key == "moon"
+  expect phrase("The").key == "the"
+  expect phrase("my house").key != phrase("your house").key
+}
+
+test "the ogre says the words from its own side" {
+  expect phrase("My house").echo() == "your house"
+  expect phrase("your mystery").echo() == "my mystery"
+}
+
+test "any words can be a name" {
+  expect phrase("fried bananas").as_name() == "Fried Bananas"
+  expect phrase("élodie McKay").as_name() == "Élodie McKay"
+}
+
+test "an escape code never reaches the terminal" {
+  expect phrase("\u{1b}[2JSusan").words == "\u{fffd}[2JSusan"
+}
+
+test "whatever is typed, the words are safe to print" (line: Text) {
+  if Phrase.of(split_words(line)) is some(said) {
+    expect not said.words.char_list().any(c => c.is_unsafe_to_print())
+    expect not said.echo().is_empty() and not said.as_name().is_empty()
+  }
+}
