@@ -1,0 +1,62 @@
+// One remembered answer, and how the ogre feels when it turns up in each hand.
+import ./hands { Hand }
+import ./phrase { Phrase }
+
+// What the words really name. This never changes, whichever hand they're in.
+pub table Kind | label: Str {
+  someone      | "someone"
+  food         | "food"
+  fright       | "a fright"
+  near         | "nearby"
+  far          | "far away"
+}
+
+pub type Mood = sulk | swagger | giggle
+
+// It swaggers when an answer fits its hand. Every muddle is either funny or an insult.
+pub table reaction(hand: Hand, kind: Kind) -> Mood {
+  :name   | :someone            => :swagger
+  :name   | _                   => :giggle
+  :fear   | :fright             => :swagger
+  :fear   | _                   => :sulk
+  :supper | :food               => :swagger
+  :supper | :someone or :fright => :giggle
+  :supper | :near or :far       => :sulk
+  :home   | :near or :far       => :swagger
+  :home   | :food               => :giggle
+  :home   | :someone or :fright => :sulk
+}
+
+pub type Memory {
+  pub readonly phrase: Phrase,
+  pub readonly kind: Kind,
+  pub readonly grudges: Size = 0,
+  pub readonly fondness: Size = 0,
+}
+
+pub fn Memory.new(take phrase: Phrase, kind: Kind) -> Memory { Memory { phrase, kind } }
+
+// A sulk leaves a grudge on the words and a giggle leaves fondness. A swagger leaves nothing, since
+// the ogre is only thinking of itself.
+pub fn Memory.landed_in(self, hand: Hand) -> Memory {
+  claim result.continues(self)
+  claim result.grudges == @grudges + if reaction(hand, @kind) == :sulk { 1 } else { 0 }
+  claim result.fondness == @fondness + if reaction(hand, @kind) == :giggle { 1 } else { 0 }
+
+  match reaction(hand, @kind) {
+    :sulk => Memory { ..self, grudges: @grudges + 1 }
+    :giggle => Memory { ..self, fondness: @fondness + 1 }
+    :swagger => self
+  }
+}
+
+// These are the same words as before, and no feeling about them has been lost.
+pub spec fn Memory.continues(self, earlier: Memory) -> Bool {
+  @phrase == earlier.phrase
+    and @kind == earlier.kind
+    and @grudges >= earlier.grudges
+    and @fondness >= earlier.fondness
+}
+
+// Returns how far the fondness outweighs the grudges.
+pub fn Memory.cheer(self) -> Int { @fondness - @grudges }

@@ -1,0 +1,79 @@
+// All that the ogre remembers: an answer in each hand, and those that it has been told to put down.
+import arrays
+import ./hands { Hand, Spin }
+import ./memory { Memory }
+
+pub type Ogre {
+  held: [Memory; 4],            // in the order of Hand
+  put_down: Map<Text, Memory>,  // by key, in case the words are said again
+}
+  // No words are in two hands at once.
+  claim every a: Hand, b: Hand { a == b or @holding(a).phrase.key != @holding(b).phrase.key }
+  claim every key, memory in @put_down { memory.phrase.key == key }
+
+  // Words that it has heard are never forgotten, and nor is any grudge or fondness for them.
+  claim every method {
+    every key: Text {
+      if (old self).recall(key) is some(earlier) {
+        @recall(key) is some(now) and now.continues(earlier)
+      }
+    }
+  }
+
+// Returns none if two of the answers are the same words.
+pub fn Ogre.hearing(name: Memory, fear: Memory, supper: Memory, home: Memory) -> Ogre? {
+  held = [
+    name.landed_in(:name),
+    fear.landed_in(:fear),
+    supper.landed_in(:supper),
+    home.landed_in(:home),
+  ]
+
+  for later in 1..4 {
+    if held[..later].any(earlier => earlier.phrase.key == held[later].phrase.key) { return none }
+  }
+
+  Ogre { held, put_down: Map() }
+}
+
+pub fn Ogre.holding(self, hand: Hand) -> read Memory { @held[Int(hand)] }
+
+pub fn Ogre.hand_with(self, key: Str) -> Hand? {
+  claim if result is some(hand) { @holding(hand).phrase.key == key }
+  claim if result is none {
+    every hand: Hand { @holding(hand).phrase.key != key }
+  }
+
+  Hand.all.first_where(hand => @holding(hand).phrase.key == key)
+}
+
+// Returns what it remembers of these words, whether or not they're still in a hand.
+pub fn Ogre.recall(self, key: Str) -> Memory? {
+  if @hand_with(key) is some(hand) { @holding(hand) } else { @put_down.get(key) }
+}
+
+// Returns how far fondness outweighs grudges, over the four answers that it holds.
+pub fn Ogre.cheer(self) -> Int { @held.sum(memory => memory.cheer()) }
+
+pub fn Ogre.spin(edit self, spin: Spin) {
+  // Each answer lands exactly `spin` hands along, and stirs the feeling that belongs there.
+  claim every hand: Hand {
+    @holding(hand.after(spin)) == (old self).holding(hand).landed_in(hand.after(spin))
+  }
+
+  @held = arrays.map(Hand.all, hand => @holding(hand.before(spin)).landed_in(hand))
+}
+
+// Puts new words in one hand. Words that it has heard before come back as it remembers them.
+pub fn Ogre.correct(edit self, hand: Hand, said: Memory) {
+  require @hand_with(said.phrase.key) is none
+
+  claim @holding(hand) == ((old self).recall(said.phrase.key) else said).landed_in(hand)
+  claim every other: Hand {
+    other == hand or @holding(other) == (old self).holding(other)
+  }
+
+  incoming = (@put_down.get(said.phrase.key) else said).landed_in(hand)
+  outgoing = replace(edit @held[Int(hand)], incoming)
+  @put_down[outgoing.phrase.key] = outgoing
+}

@@ -1,0 +1,35 @@
+import ./samples { said, susans_ogre }
+
+// Lists each hand's words, then its fondness and its grudges.
+fn Ogre.summary(self) -> Text {
+  @held.map(memory => "{memory.phrase.words} +{memory.fondness} -{memory.grudges}").join(", ")
+}
+
+test "answers that fit their hands stir no feelings" {
+  expect susans_ogre().summary() == "Susan +0 -0, geese +0 -0, fried bananas +0 -0, my house +0 -0"
+}
+
+test "feelings travel with the words" {
+  var ogre = susans_ogre()
+  ogre.spin(2)
+  expect ogre.summary() == "fried bananas +1 -0, my house +0 -1, Susan +1 -0, geese +0 -1"
+  ogre.spin(1)
+  expect ogre.summary() == "geese +1 -1, fried bananas +1 -1, my house +0 -2, Susan +1 -1"
+  expect ogre.cheer() == -2
+}
+
+test "a grudge can't be washed off by taking the words back and saying them again" {
+  var ogre = susans_ogre()
+  ogre.spin(2)
+  ogre.correct(:fear, said("wasps", :fright))
+  expect ogre.cheer() == 1
+
+  ogre.correct(:name, said("MY HOUSE", :far))
+  expect ogre.summary() == "my house +1 -1, wasps +0 -0, Susan +1 -0, geese +0 -1"
+  expect ogre.holding(:name).kind == :near
+}
+
+test "the same words can't start in two hands" {
+  susan = said("Susan", :someone)
+  expect Ogre.hearing(susan, said("geese", :fright), said("rice", :food), susan) is none
+}
