@@ -1,0 +1,72 @@
+// The rules of the walk: when the ogre is spun, when it may be corrected, and how the night ends.
+import ./hands { Hand, Spin }
+import ./memory { Memory }
+import ./ogre { Ogre }
+import ./route { Route, crossroads_count }
+
+pub type Ending = leaves_happily | leaves_in_a_huff | stays
+
+type Passed = Int where 0 <= it <= crossroads_count
+
+pub type Walk {
+  pub readonly ogre: Ogre,
+  pub readonly route: Route,
+  pub readonly passed: Passed = 0,  // how many crossroads are behind us
+  pub readonly may_correct: Bool = false,
+}
+  // A correction can only come between two spins.
+  claim if @may_correct { 0 < @passed < crossroads_count }
+
+  // What the bearers have announced never changes.
+  claim every method { @route == old @route }
+
+pub fn Walk.new(take ogre: Ogre, route: Route) -> Walk { Walk { ogre, route } }
+
+pub fn Walk.is_over(self) -> Bool { @passed == crossroads_count }
+
+pub fn Walk.spins_ahead(self) -> [Spin] { @route[@passed..] }
+
+// Goes through the next crossroads.
+pub fn Walk.cross(edit self) {
+  proved require not @is_over()
+
+  spec announced = (old @route)[old @passed]
+  claim every hand: Hand {
+    @ogre.holding(hand.after(announced))
+      == (old @ogre).holding(hand).landed_in(hand.after(announced))
+  }
+
+  claim @passed == old @passed + 1
+  claim @may_correct == not @is_over()
+
+  @ogre.spin(@route[@passed])
+  @passed += 1
+  @may_correct = @passed < crossroads_count
+}
+
+pub fn Walk.correct(edit self, hand: Hand, said: Memory) {
+  proved require @may_correct
+  require @ogre.hand_with(said.phrase.key) is none
+
+  claim not @may_correct and @passed == old @passed
+  claim @ogre.holding(hand).phrase.key == said.phrase.key
+  claim every other: Hand {
+    other == hand or @ogre.holding(other) == (old @ogre).holding(other)
+  }
+
+  @ogre.correct(hand, said)
+  @may_correct = false
+}
+
+pub fn Walk.ending(self) -> Ending {
+  proved require @is_over()
+
+  spec lives_far_away = @ogre.holding(:home).kind == :far
+  spec fondness = Hand.all.sum(hand => @ogre.holding(hand).fondness)
+  spec grudges = Hand.all.sum(hand => @ogre.holding(hand).grudges)
+  claim (result == :leaves_happily) == (lives_far_away and fondness > grudges)
+  claim (result == :stays) == not lives_far_away
+
+  if @ogre.holding(:home).kind != :far { return :stays }
+  if @ogre.cheer() > 0 { :leaves_happily } else { :leaves_in_a_huff }
+}
