@@ -1,0 +1,68 @@
+// The few things that the ogre recognizes without being told what they are.
+import unicode
+import ./memory { Kind }
+import ./phrase { Phrase, bare }
+
+const people = """
+  aunt auntie baby boss brother cousin dad daughter dentist doctor father friend grandma grandfather
+  grandmother grandpa husband kadek ketut komang landlord mom mother mum neighbor neighbour nyoman
+  putu sister son susan teacher uncle wayan wife
+  """
+
+const foods = """
+  apple bakso banana bean biscuit bread burger cabbage cake candy carrot cheese chili chip chocolate
+  coconut coffee cookie corn curry custard doughnut dumpling durian egg fries fruit goreng jam
+  klepon lawar mango mangoes nasi noodle omelette pancake papaya pasta peanut pie pineapple pisang
+  pizza porridge potato potatoes pudding rambutan rice salad sambal sandwich satay sate sausage soup
+  stew sushi taco tea tempe tempeh toast tofu waffle
+  """
+
+const frights = """
+  bat bath bee clown cockroach crocodile dark darkness dragon exam fire geese ghost goose height
+  homework lightning mice monster mosquito mosquitoes mouse nightmare rat scorpion shark snake
+  spider storm tax thunder tiger vampire wasp wolf wolves zombie
+  """
+
+const near_places = """
+  apartment attic backyard bali bathroom bed bedroom cupboard denpasar door garage garden here house
+  kitchen near nearby porch shed sofa street ubud village yard
+  """
+
+const far_places = """
+  abroad africa alaska america antarctica arctic argentina atlantis australia brazil canada china
+  distant egypt england europe everest far faraway france galaxy germany greenland himalayas iceland
+  india ireland italy japan jupiter london mars mexico moon neptune norway ocean overseas pacific
+  paris peru pluto sahara saturn scotland sea siberia space spain star sweden timbuktu tokyo venus
+  wales
+  """
+
+// These can turn a phrase's meaning round, as in "not far".
+const negations = "isn't never no not nowhere"
+
+table vocabulary(kind: Kind) -> Str {
+  :someone => people
+  :food    => foods
+  :fright  => frights
+  :near    => near_places
+  :far     => far_places
+}
+
+// Returns none unless the words point to exactly one kind. A wrong guess could cost the player the
+// game, while asking costs only a line.
+pub fn recognize(phrase: Phrase) -> Kind? {
+  words = unicode.words(phrase.words).map(word => bare(word))
+  if mentions(words, negations) { return none }
+
+  kinds = Kind.all.filter(kind => mentions(words, vocabulary(kind)))
+  if kinds.size == 1 { kinds[0] } else { none }
+}
+
+fn mentions(words: [Text], entries: Str) -> Bool {
+  words.any(word => entries.words().any(entry => is_form_of(word, entry)))
+}
+
+fn is_form_of(word: Str, entry: Str) -> Bool {
+  ending = word.strip_prefix(entry) else return false
+  takes_es = entry.ends_with("ch") or entry.ends_with("x")
+  ending.is_empty() or ending == if takes_es { "es" } else { "s" }
+}

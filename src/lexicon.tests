@@ -1,0 +1,25 @@
+import ./samples { phrase_of }
+
+fn kind_of(line: Str) -> Kind? { recognize(phrase_of(line)) }
+
+test "it knows some everyday things, in any case and in the plural" {
+  expect kind_of("my Uncle") == :someone
+  expect kind_of(each("fried bananas", "sandwiches", "nasi goreng")) == :food
+  expect kind_of(each("GEESE!", "taxes", "the dark")) == :fright
+  expect kind_of(each("my aunt's house", "next door")) == :near
+  expect kind_of(each("a cave on the Moon", "far, far away")) == :far
+}
+
+test "it doesn't guess when the words are unknown, mixed or negated" {
+  expect kind_of(each("Gerald", "a house on the Moon", "moon cake", "not far")) is none
+}
+
+test "part of a word isn't the word" {
+  expect kind_of(each("a farm", "James", "rates", "a teapot")) is none
+}
+
+test "no entry belongs to two kinds" {
+  for kind in Kind.all {
+    for entry in vocabulary(kind).words() { expect kind_of(entry) == kind }
+  }
+}
