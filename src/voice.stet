@@ -1,0 +1,82 @@
+// The ogre's voice. It takes its lines on each topic in turn, so that it seldom repeats itself.
+import random
+import ./hands { Hand }
+import ./memory { Memory, Mood, reaction }
+import ./retorts
+
+// How the ogre says a line, and what it says.
+pub data Remark { manner: Text, speech: Text }
+
+pub type Voice { rng: random.Rng, next_line: Map<Text, Int> }
+
+pub fn Voice.new(seed: Int) -> Voice { Voice { rng: random.stream(seed, 1), next_line: Map() } }
+
+fn Voice.pick(edit self, topic: Str, lines: [Text]) -> Text {
+  first = @rng.below(lines.size)
+  edit next = @next_line.get_or_insert(topic, first)
+  line = lines[next]
+  next = (next + 1) % lines.size
+  line
+}
+
+table manner(mood: Mood) -> Str {
+  :sulk    => "sulking"
+  :swagger => "swaggering"
+  :giggle  => "giggling"
+}
+
+// Reacts to an answer that has just arrived in a hand.
+pub fn Voice.react(edit self, hand: Hand, memory: Memory) -> Remark {
+  lines = retorts.about(hand, memory.kind, memory.phrase)
+  speech = @pick("{hand.name} {memory.kind.name}", lines)
+  Remark { manner: manner(reaction(hand, memory.kind)), speech }
+}
+
+table question_it_recalls(hand: Hand) -> Str {
+  :name   => "what your name was"
+  :fear   => "what I should fear"
+  :supper => "what was for supper"
+  :home   => "where I lived"
+}
+
+// Quotes the player's exact words, as the answer to the question of the hand that they're in.
+pub fn Voice.quote(edit self, hand: Hand, memory: Memory) -> Remark {
+  asked = question_it_recalls(hand)
+  words = "\"{memory.phrase.words}\""
+  speech = @pick("quote", [
+    "Don't give me that look! I asked {asked}, and you said {words}. Your very words!",
+    "I asked you {asked}. You looked me in the knee and said {words}. The drummers heard!",
+    "Muddled? ME? {words}, you said, when I asked {asked}. I have it right here in my hand!",
+    "You DID say so! I wondered aloud {asked}, and who piped up with {words}? You!",
+    "I quote: {words}. End of quote. That was you, telling me {asked}. Deny it if you dare!",
+    "It's no use shaking your head. I asked {asked}. {words}, you said. You even did a gesture!",
+  ])
+
+  Remark { manner: "indignant", speech }
+}
+
+// Dwells on how it has come to feel about an answer. Returns none unless it feels strongly.
+pub fn Voice.brood(edit self, memory: Memory) -> Remark? {
+  words = "\"{memory.phrase.words}\""
+  if memory.cheer() <= -2 {
+    speech = @pick("grudge", [
+      "And I have NOT forgiven {words}. I forget what for. That only makes it worse.",
+      "Whichever hand I open, there it is again: {words}. It knows what it did.",
+      "I'm not one to hold a grudge. I am holding {words}, which is different.",
+      "{words}. Hmph. I'd stamp my foot, if it weren't tied to a pole.",
+    ])
+
+    return Remark { manner: "muttering", speech }
+  }
+
+  if memory.cheer() < 2 { return none }
+
+  speech = @pick("fondness", [
+    "Ah, {words}. We've been through so much together. I couldn't tell you what.",
+    "Say {words} again. It makes my bamboo go all bendy.",
+    "Of all the things I've ever held, {words} is my favourite. Don't tell the other hands.",
+    "I'm going to have {words} painted on my tummy. In a heart.",
+  ])
+
+  Remark { manner: "fondly", speech }
+}

@@ -1,0 +1,43 @@
+import ./memory { Kind }
+import ./samples { phrase_of, said }
+
+test "every retort mentions the player's words" {
+  lines = retorts.about(each(Hand.all), each(Kind.all), phrase_of("Xyzzy"))
+  expect lines.size >= 3 and lines.all(line => line.contains("Xyzzy"))
+}
+
+test "it has the spec's jokes" {
+  expect retorts.about(:name, :food, phrase_of("fried bananas"))[0].contains("Fried Bananas")
+  expect retorts.about(:fear, :near, phrase_of("my house"))[0].contains("terrified of your house")
+  expect retorts.about(:supper, :someone, phrase_of("Susan"))[0].contains("Is Susan served hot?")
+}
+
+test "its manner follows what it thinks was said" {
+  var voice = Voice(1)
+  susan = said("Susan", :someone)
+  expect Hand.all.map(hand => voice.react(hand, susan).manner)
+    == ["swaggering", "sulking", "giggling", "sulking"]
+}
+
+test "it uses every line on a topic before it repeats one" (seed: Int, hand: Hand, kind: Kind) {
+  var voice = Voice(seed), heard = Set<Text>()
+  for _ in 0..3 {
+    expect heard.add(voice.react(hand, said("Xyzzy", kind)).speech)
+  }
+}
+
+test "every quote has the player's exact words, and the hand's question" (seed: Int, hand: Hand) {
+  var voice = Voice(seed)
+  for _ in 0..6 {
+    speech = voice.quote(hand, said("my \{big} HOUSE", :near)).speech
+    expect speech.contains("\"my \{big} HOUSE\"") and speech.contains(question_it_recalls(hand))
+  }
+}
+
+test "it broods only on a strong feeling" {
+  var voice = Voice(1)
+  cake = said("cake", :food)
+  expect voice.brood(cake.landed_in(each(Hand.all))) is none
+  expect voice.brood(cake.landed_in(:name).landed_in(:home))?.manner == "fondly"
+  expect voice.brood(cake.landed_in(:fear).landed_in(:fear))?.manner == "muttering"
+}
