@@ -1,0 +1,47 @@
+import ./samples { phrase_of }
+
+fn answer(hand: Hand, line: Str) -> Text? { read_answer(hand, line)?.words }
+
+fn correction(hand: Hand, words: Str) -> Move { :correct(hand, phrase_of(words)) }
+
+test "an answer may be bare, or a sentence" {
+  expect answer(:name, each("Susan", "I’m Susan.", "My name is Susan!", "call me Susan")) == "Susan"
+  expect answer(:supper, each("rice", "It's rice", "your supper is rice")) == "rice"
+  expect answer(:fear, each("geese", "You should fear geese")) == "geese"
+  expect answer(:home, each("on the Moon", "You live on the Moon.")) == "the Moon"
+}
+
+test "an answer may begin with the name of its hand" {
+  expect answer(:fear, "fear itself") == "fear itself"
+}
+
+test "a sentence that stops short is no answer" {
+  expect answer(:name, each("", "my name is", "...")) is none
+}
+
+test "a correction names a hand, and then the new words" {
+  expect read_move(each("supper cake", "SUPPER: cake", "supper = cake", "No, you eat cake!"))
+    == correction(:supper, "cake")
+  expect read_move(each("home Mars", "change home to Mars", "actually your home is on Mars"))
+    == correction(:home, "Mars")
+  expect read_move("name my home") == correction(:name, "my home")
+  expect read_move("fear") == :correct(:fear, none)
+}
+
+test "an empty line walks on" {
+  expect read_move(each("", "  ", "Walk on!", "no")) == :walk_on
+}
+
+test "small talk isn't taken for a move" {
+  expect read_move(each("I'm confused", "homework", "go away", "?", "the Moon")) == :unclear
+}
+
+test "a command has to be the whole line" {
+  expect is_command(" Quit! ", "quit")
+  expect not is_command("quit sulking", "quit")
+}
+
+test "any line can be read" (line: Text, hand: Hand) {
+  if read_answer(hand, line) is some(said) { expect not said.words.is_empty() }
+  expect read_move("{hand.name} {line}") is :correct(named, _) and named == hand
+}
