@@ -1,4 +1,5 @@
-// The few things that the ogre recognizes without being told what they are.
+// The few things that the ogre recognizes without being told what they are. They include the names
+// of the kinds, so a reply to "what sort of thing is it?" is read in the same way.
 import unicode
 import ./memory { Kind }
 import ./phrase { Phrase, bare }
@@ -6,26 +7,26 @@ import ./phrase { Phrase, bare }
 const people = """
   aunt auntie baby boss brother cousin dad daughter dentist doctor father friend grandma grandfather
   grandmother grandpa husband kadek ketut komang landlord mom mother mum neighbor neighbour nyoman
-  putu sister son susan teacher uncle wayan wife
+  person putu sister somebody someone son susan teacher uncle wayan wife
   """
 
 const foods = """
   apple bakso banana bean biscuit bread burger cabbage cake candy carrot cheese chili chip chocolate
-  coconut coffee cookie corn curry custard doughnut dumpling durian egg fries fruit goreng jam
-  klepon lawar mango mangoes nasi noodle omelette pancake papaya pasta peanut pie pineapple pisang
-  pizza porridge potato potatoes pudding rambutan rice salad sambal sandwich satay sate sausage soup
-  stew sushi taco tea tempe tempeh toast tofu waffle
+  coconut coffee cookie corn curry custard doughnut dumpling durian egg food fries fruit goreng
+  jam klepon lawar mango mangoes nasi noodle omelette pancake papaya pasta peanut pie pineapple
+  pisang pizza porridge potato potatoes pudding rambutan rice salad sambal sandwich satay sate
+  sausage soup stew sushi taco tea tempe tempeh toast tofu waffle
   """
 
 const frights = """
-  bat bath bee clown cockroach crocodile dark darkness dragon exam fire geese ghost goose height
-  homework lightning mice monster mosquito mosquitoes mouse nightmare rat scorpion shark snake
-  spider storm tax thunder tiger vampire wasp wolf wolves zombie
+  bat bath bee clown cockroach crocodile dark darkness dragon exam fire fright geese ghost goose
+  height homework lightning mice monster mosquito mosquitoes mouse nightmare rat scary scorpion
+  shark snake spider storm tax thunder tiger vampire wasp wolf wolves zombie
   """
 
 const near_places = """
-  apartment attic backyard bali bathroom bed bedroom cupboard denpasar door garage garden here house
-  kitchen near nearby porch shed sofa street ubud village yard
+  apartment attic backyard bali bathroom bed bedroom close cupboard denpasar door garage garden here
+  house kitchen near nearby porch shed sofa street ubud village yard
   """
 
 const far_places = """

@@ -23,3 +23,7 @@ test "no entry belongs to two kinds" {
     for entry in vocabulary(kind).words() { expect kind_of(entry) == kind }
   }
 }
+
+test "each kind is known by its name and its label" (kind: Kind) {
+  expect kind_of(kind.name) == kind and kind_of(kind.label) == kind
+}

@@ -1,0 +1,88 @@
+// The conversation from start to finish. No other module reads or prints.
+import io
+import system
+import ./hands { Hand }
+import ./lexicon
+import ./memory { Kind, Memory }
+import ./ogre { Ogre }
+import ./phrase { Phrase, split_words }
+import ./replies
+import ./screen
+import ./story
+import ./voice { Remark, Voice }
+
+// The player has quit, or the input has ended.
+type PlayerLeft {}
+
+pub fn play(seed: Int) {
+  var voice = Voice(seed)
+  {
+    narrate(story.opening)
+    _ = interview(edit voice)
+  } catch PlayerLeft(_) {
+    speak(story.farewell())
+  }
+}
+
+fn interview(edit voice: Voice) -> Ogre {
+  speak(story.greeting())
+  var answers = List<Memory>()
+  for hand in [Hand.name, :supper, :fear, :home] {
+    answer = first_answer(hand, answers)
+    speak(voice.react(hand, answer))
+    answers.push(answer)
+  }
+
+  Ogre.hearing(name: answers[0], fear: answers[2], supper: answers[1], home: answers[3])
+    else panic("a repeated answer was asked for again")
+}
+
+// Asks a hand's question until there's an answer that differs from the earlier ones.
+fn first_answer(hand: Hand, earlier: [Memory]) -> Memory {
+  loop {
+    phrase = ask_about(hand) else continue
+    if earlier.any(answer => answer.phrase.key == phrase.key) {
+      speak(story.already_holding(phrase))
+      continue
+    }
+
+    // The question shows what sort of thing the answer is, except how far off a home may be.
+    kind: Kind? = match hand {
+      :name => :someone
+      :supper => lexicon.recognize(phrase) else :food
+      :fear => lexicon.recognize(phrase) else :fright
+      :home => identify(phrase)
+    }
+
+    if kind is some(known) { return Memory(phrase, known) }
+  }
+}
+
+fn ask_about(hand: Hand) -> Phrase? {
+  replies.read_answer(hand, ask(screen.speech(story.question(hand))))
+}
+
+// Finds out what the words name, by asking if need be. An empty reply takes the words back.
+fn identify(phrase: Phrase) -> Kind? {
+  if lexicon.recognize(phrase) is some(kind) { return kind }
+
+  loop {
+    speak(story.never_heard_of(phrase))
+    reply = Phrase.of(split_words(ask(story.kind_prompt))) else return none
+    if lexicon.recognize(reply) is some(kind) { return kind }
+  }
+}
+
+fn ask(prompt: Str) -> Text {
+  show(prompt)
+  bytes = io.read_stdin_line(system.no_limit) else fail PlayerLeft {}
+  line = bytes.utf8_lossy()
+  if replies.is_command(line, "quit|exit|bye|goodbye") { fail PlayerLeft {} }
+  line
+}
+
+fn narrate(text: Str) { show(screen.prose(text)) }
+
+fn speak(remark: Remark) { show(screen.speech(remark)) }
+
+fn show(block: Str) { Console.print("\n{block}") }

@@ -1,0 +1,51 @@
+// These tests run the real main on a simulated machine.
+import server/scenarios { run_command }
+
+const honest_answers = "Susan\nfried bananas\ngeese\nmy house\n"
+
+// Returns what a game prints, with its line breaks made into spaces.
+fn play(input: Str) -> Text {
+  var printed = ""
+  scenarios.run(main, autostart: false, () => {
+    result = run_command("--parade 1", input: input)
+    expect result.exit_code == 0 and result.stderr == ""
+    printed = result.stdout.words().list().join(" ")
+  })
+
+  printed
+}
+
+fn has_in_order(text: Str, parts: [Str]) -> Bool {
+  var rest = text
+  for part in parts {
+    (_, some(after)) = rest.cut_text(part) else return false
+    rest = after
+  }
+
+  true
+}
+
+test "it asks the four questions in the spec's order" with scenarios {
+  expect has_in_order(play(honest_answers), [
+    "What is your name?", "Susan", "for supper?", "ried bananas", "afraid of?", "eese",
+    "where do I live?", "your house",
+  ])
+}
+
+test "an empty or repeated answer is asked for again" with scenarios {
+  printed = play("\nSusan\nSUSAN\nrice\n")
+  expect printed.count("What is your name?") == 2 and printed.count("for supper?") == 2
+  expect has_in_order(printed, ["already holding \"SUSAN\"", "afraid of?"])
+}
+
+test "it asks about a home that it doesn't know, until it's told or the words are taken back"
+    with scenarios {
+  printed = play("Susan\nrice\ngeese\nZork\n\nXanadu\nhmm\nit's far away\n")
+  expect printed.count("where do I live?") == 2 and printed.count("Ah yes, \"Xanadu\"") == 2
+  expect has_in_order(printed, ["Xanadu", "Xanadu", "(swaggering)", "Xanadu"])
+}
+
+test "quitting, or the end of the input, gets a goodbye" with scenarios {
+  printed = play(each("Susan\n", "Susan\nquit\nrice\n"))
+  expect printed.ends_with("whoever you were!") and not printed.contains("afraid of?")
+}

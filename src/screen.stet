@@ -1,0 +1,53 @@
+// Lays out prose, speech and the ogre's hands as whole lines.
+import unicode
+import unicode/wrapping
+import ./hands { Hand }
+import ./voice { Remark }
+import ./walk { Walk }
+
+const width = 78
+
+fn wrapped(text: Str, columns: Int) -> List<Text> {
+  wrapping.at_spaces(
+    text.replace("\n", " "),
+    F64(columns),
+    word => F64(unicode.display_width(word)),
+  )
+}
+
+// Fills each paragraph to the screen's width.
+pub fn prose(text: Str) -> Text {
+  text.split_text("\n\n").map(paragraph => wrapped(paragraph, width).join("\n")).join("\n\n")
+}
+
+pub fn speech(remark: Remark) -> Text {
+  wrapped("OGRE ({remark.manner}): {remark.speech}", width - 4).join("\n    ")
+}
+
+pub fn spins_ahead(walk: Walk) -> Text { walk.spins_ahead().map(spin => "{spin}").join(", ") }
+
+// Shows all that a player needs in order to plan. The words come last, since they may be long.
+pub fn board(walk: Walk) -> Text {
+  var rows: List<List<Text>> = [["Hand", "Fondness", "Grudges", "Really", "Holding"]]
+  for hand in Hand.all {
+    memory = walk.ogre.holding(hand)
+    rows.push([
+      hand.label,
+      tally("+", memory.fondness),
+      tally("x", memory.grudges),
+      memory.kind.label,
+      memory.phrase.words,
+    ])
+  }
+
+  var lines = unicode.format_table(rows, []).lines().map(line => "  | {line}")
+  fondness = Hand.all.sum(hand => walk.ogre.holding(hand).fondness)
+  grudges = Hand.all.sum(hand => walk.ogre.holding(hand).grudges)
+  ahead = if walk.is_over() { "" } else { " Spins ahead: {spins_ahead(walk)}." }
+  lines.push("  | Fondness {fondness}, grudges {grudges}.{ahead}")
+  lines.join("\n")
+}
+
+fn tally(mark: Str, count: Size) -> Text {
+  if count == 0 { "." } else { mark.repeat(count) }
+}

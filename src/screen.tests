@@ -1,0 +1,26 @@
+import ./samples { susans_ogre }
+
+test "the board shows each hand, the totals and the spins to come" {
+  var walk = Walk(susans_ogre(), [2, 1, 3, 2, 1])
+  walk.cross()
+  walk.cross()
+  expect board(walk).lines() == [
+    "  | Hand    Fondness  Grudges  Really    Holding",
+    "  | NAME    +         x        a fright  geese",
+    "  | FEAR    +         x        food      fried bananas",
+    "  | SUPPER  .         xx       nearby    my house",
+    "  | HOME    +         x        someone   Susan",
+    "  | Fondness 3, grudges 5. Spins ahead: 3, 2, 1.",
+  ]
+}
+
+test "prose is refilled, and keeps its paragraphs" {
+  expect prose("one\ntwo\n\nthree") == "one two\n\nthree"
+  expect prose("gong ".repeat(20)).lines().map(line => line.size) == [74, 24]
+}
+
+test "a long speech hangs under its speaker, and fits the screen" {
+  lines = speech(Remark { manner: "giggling", speech: "hee ".repeat(60) }).lines()
+  expect lines[0].starts_with("OGRE (giggling): hee") and lines[1].starts_with("    hee")
+  expect lines.all(line => line.size <= width)
+}
