@@ -7,9 +7,11 @@ import ./memory { Kind, Memory }
 import ./ogre { Ogre }
 import ./phrase { Phrase, split_words }
 import ./replies
+import ./route { Crossroads }
 import ./screen
 import ./story
 import ./voice { Remark, Voice }
+import ./walk { Walk }
 
 // The player has quit, or the input has ended.
 type PlayerLeft {}
@@ -18,7 +20,14 @@ pub fn play(seed: Int) {
   var voice = Voice(seed)
   {
     narrate(story.opening)
-    _ = interview(edit voice)
+    var walk = Walk(interview(edit voice), route.draw(seed))
+    narrate(story.briefing(screen.spins_ahead(walk)))
+    _ = ask(story.set_off_prompt)
+    while not walk.is_over() { cross(edit walk, edit voice) }
+
+    speak(story.last_words(walk.ending(), walk.ogre))
+    narrate(story.epilogue(walk.ending()))
+    narrate("(To walk this route again, start with --parade {seed}.)")
   } catch PlayerLeft(_) {
     speak(story.farewell())
   }
@@ -56,6 +65,15 @@ fn first_answer(hand: Hand, earlier: [Memory]) -> Memory {
 
     if kind is some(known) { return Memory(phrase, known) }
   }
+}
+
+fn cross(edit walk: Walk, edit voice: Voice) {
+  proved require not walk.is_over()
+
+  narrate(story.arrival(Crossroads.all[walk.passed], walk.route[walk.passed]))
+  walk.cross()
+  for remark in voice.take_stock(walk.ogre) { speak(remark) }
+  show(screen.board(walk))
 }
 
 fn ask_about(hand: Hand) -> Phrase? {

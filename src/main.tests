@@ -49,3 +49,26 @@ test "quitting, or the end of the input, gets a goodbye" with scenarios {
   printed = play(each("Susan\n", "Susan\nquit\nrice\n"))
   expect printed.ends_with("whoever you were!") and not printed.contains("afraid of?")
 }
+
+test "the spins that are announced are the ones that happen" with scenarios {
+  expect has_in_order(play(honest_answers + "\n".repeat(5)), [
+    "this many hands: 1, 1, 2, 3, 2.",
+    "along 1 hand.",
+    "| FEAR . x someone Susan |",
+    "Spins ahead: 1, 2, 3, 2.",
+    "along 1 hand.",
+    "| SUPPER + x someone Susan |",
+    "Spins ahead: 2, 3, 2.",
+    "along 2 hands.",
+    "| NAME + x someone Susan |",
+    "Spins ahead: 3, 2.",
+    "along 3 hands.",
+    "| HOME + xx someone Susan |",
+    "Spins ahead: 2.",
+    "along 2 hands.",
+    "| FEAR + xxx someone Susan |",
+    "My home is fried bananas",
+    "The ogre stayed.",
+    "--parade 1.",
+  ])
+}

@@ -1,7 +1,10 @@
 // The narration, and the ogre's set speeches.
-import ./hands { Hand }
+import ./hands { Hand, Spin }
+import ./ogre { Ogre }
 import ./phrase { Phrase }
+import ./route { Crossroads, crossroads_count }
 import ./voice { Remark }
+import ./walk { Ending }
 
 pub const opening = """
   THE DIZZY OGRE REMEMBERS
@@ -56,5 +59,85 @@ pub fn farewell() -> Remark {
   Remark {
     manner: "waving all four hands",
     speech: "Going? I'll never forget you, whoever you were!",
+  }
+}
+
+pub fn briefing(spins: Str) -> Text {
+  """
+    Kadek, who carries the front left pole, leans over to you. "We spin him at every crossroads, so
+    the mischief can't find its way back. It does shake his memory a bit. Everything slips along
+    the hands, NAME to FEAR to SUPPER to HOME and round to NAME again. Tonight's spins will move it
+    this many hands: {spins}.
+
+    "Between spins he'll let you correct one answer. If he thinks he lives far away after the last
+    crossroads, he'll go. And do send him off with more fondness than grudges. We're rather proud
+    of him."
+    """
+}
+
+pub const set_off_prompt = "(Press Enter to set off.)"
+
+table scenery(crossroads: Crossroads) -> Str {
+  :banyan => "The bearers step with care around the offerings of flowers and rice."
+  :market => "The stalls are shut for tomorrow, and children bang pots along the kerb."
+  :bridge => "Torchlight runs down the river, and the cymbals double their pace."
+  :fields => "Somebody's grandmother inspects the tusks, and nods. The frogs join the gongs."
+  :edge   => "The whole village has come this far, and the drummers give it all they have."
+}
+
+pub fn arrival(crossroads: Crossroads, spin: Spin) -> Text {
+  heading = "=== Crossroads {Int(crossroads) + 1} of {crossroads_count}: {crossroads.place} ==="
+  hands = spin.with_noun("hand", "hands")
+  whirl = "The bearers shout, and ROUND goes the ogre! Everything slips along {hands}."
+  "{heading}\n\n{scenery(crossroads)}\n\n{whirl}"
+}
+
+pub fn last_words(ending: Ending, ogre: Ogre) -> Remark {
+  name = ogre.holding(:name).phrase.as_name()
+  fear = ogre.holding(:fear).phrase.echo()
+  supper = ogre.holding(:supper).phrase.echo()
+  home = ogre.holding(:home).phrase.echo()
+  match ending {
+    :leaves_happily => Remark {
+      manner: "beaming",
+      speech: "Is that the time? It's a long way to {home}, and I've left {supper} on the stove. "
+        + "Goodbye, dear {name}! Watch out for {fear}. I shall remember tonight EXACTLY.",
+    }
+    :leaves_in_a_huff => Remark {
+      manner: "nose in the air",
+      speech: "I am going home to {home}, {name}, where I am appreciated. I shall take {supper} "
+        + "with me. You may keep {fear}. Do not wave.",
+    }
+    :stays => Remark {
+      manner: "settling in",
+      speech: "Leave? Whatever for? My home is {home}, and that's no distance at all. Wake me "
+        + "when you've cooked {supper}, {name}. And check under me for {fear}.",
+    }
+  }
+}
+
+pub fn epilogue(ending: Ending) -> Str {
+  match ending {
+    :leaves_happily => """
+      Something large and contented steps out of the bamboo and strides off over the fields,
+      humming, with the year's mischief under its arms. The bearers cheer and rub their shoulders.
+
+      Then comes Nyepi. No lamps, no engines, no voices, and more stars than you have ever seen.
+
+      YOU WIN. The ogre left happily.
+      """
+    :leaves_in_a_huff => """
+      Something large and offended stamps off over the fields, comes back for its dignity, and
+      stamps off again. Nyepi dawns, still and clear. Next week you get a very stiff postcard.
+
+      NEARLY. The ogre left in a huff. It needed more fondness than grudges.
+      """
+    :stays => """
+      The parade has done its work, and the year's mischief is gone. Only the ogre is left. Kadek
+      kindly explains about tomorrow: a whole day and night without one word. It keeps the silence
+      beautifully, outside your window, saving everything up.
+
+      NOT THIS YEAR. The ogre stayed. It needed somewhere far away in its HOME hand.
+      """
   }
 }

@@ -2,6 +2,7 @@
 import random
 import ./hands { Hand }
 import ./memory { Memory, Mood, reaction }
+import ./ogre { Ogre }
 import ./retorts
 
 // How the ogre says a line, and what it says.
@@ -32,6 +33,31 @@ pub fn Voice.react(edit self, hand: Hand, memory: Memory) -> Remark {
   Remark { manner: manner(reaction(hand, memory.kind)), speech }
 }
 
+// Goes through all four hands after a spin, and proves its point about one of the muddles.
+pub fn Voice.take_stock(edit self, ogre: Ogre) -> List<Remark> {
+  sulks = hands_in_mood(ogre, :sulk)
+  quoted = @rng.choice(if sulks.is_empty() { hands_in_mood(ogre, :giggle) } else { sulks })
+
+  var remarks = List<Remark>()
+  for hand in Hand.all {
+    remarks.push(@react(hand, ogre.holding(hand)))
+    if quoted == hand { remarks.push(@quote(hand, ogre.holding(hand))) }
+  }
+
+  if quoted is none {
+    speech = "Odd. Everything makes sense. I must be dizzier than I thought."
+    remarks.push(Remark { manner: "uneasy", speech })
+  }
+
+  strongest = Hand.all.max_by(hand => ogre.holding(hand).cheer().abs()) else panic("it has hands")
+  if @brood(ogre.holding(strongest)) is some(remark) { remarks.push(remark) }
+  remarks
+}
+
+fn hands_in_mood(ogre: Ogre, mood: Mood) -> List<Hand> {
+  Hand.all.filter(hand => reaction(hand, ogre.holding(hand).kind) == mood)
+}
+
 table question_it_recalls(hand: Hand) -> Str {
   :name   => "what your name was"
   :fear   => "what I should fear"
@@ -56,7 +82,7 @@ pub fn Voice.quote(edit self, hand: Hand, memory: Memory) -> Remark {
 }
 
 // Dwells on how it has come to feel about an answer. Returns none unless it feels strongly.
-pub fn Voice.brood(edit self, memory: Memory) -> Remark? {
+fn Voice.brood(edit self, memory: Memory) -> Remark? {
   words = "\"{memory.phrase.words}\""
   if memory.cheer() <= -2 {
     speech = @pick("grudge", [

@@ -1,5 +1,5 @@
 import ./memory { Kind }
-import ./samples { phrase_of, said }
+import ./samples { phrase_of, said, susans_ogre }
 
 test "every retort mentions the player's words" {
   lines = retorts.about(each(Hand.all), each(Kind.all), phrase_of("Xyzzy"))
@@ -40,4 +40,19 @@ test "it broods only on a strong feeling" {
   expect voice.brood(cake.landed_in(each(Hand.all))) is none
   expect voice.brood(cake.landed_in(:name).landed_in(:home))?.manner == "fondly"
   expect voice.brood(cake.landed_in(:fear).landed_in(:fear))?.manner == "muttering"
+}
+
+test "after a spin it reacts to each hand, and quotes an answer that it sulks about" (seed: Int) {
+  var voice = Voice(seed), ogre = susans_ogre()
+  ogre.spin(2)
+  remarks = voice.take_stock(ogre)
+  at = remarks.find_where(remark => remark.manner == "indignant") else panic("no quote")
+  expect remarks.size == 5 and remarks[at - 1].manner == "sulking"
+  expect remarks[at].speech.contains(if at == 2 { "\"my house\"" } else { "\"geese\"" })
+}
+
+test "with nothing muddled, it has nothing to prove" {
+  var voice = Voice(1)
+  expect voice.take_stock(susans_ogre()).map(remark => remark.manner)
+    == ["swaggering", "swaggering", "swaggering", "swaggering", "uneasy"]
 }
