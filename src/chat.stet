@@ -22,8 +22,12 @@ pub fn play(seed: Int) {
     narrate(story.opening)
     var walk = Walk(interview(edit voice), route.draw(seed))
     narrate(story.briefing(screen.spins_ahead(walk)))
+    show(screen.moods())
     _ = ask(story.set_off_prompt)
-    while not walk.is_over() { cross(edit walk, edit voice) }
+    while not walk.is_over() {
+      if walk.may_correct { offer_correction(edit walk, edit voice) }
+      cross(edit walk, edit voice)
+    }
 
     speak(story.last_words(walk.ending(), walk.ogre))
     narrate(story.epilogue(walk.ending()))
@@ -76,6 +80,45 @@ fn cross(edit walk: Walk, edit voice: Voice) {
   show(screen.board(walk))
 }
 
+// Talks until the player has made one correction or walks on.
+fn offer_correction(edit walk: Walk, edit voice: Voice) {
+  proved require walk.may_correct
+
+  claim walk.passed == old walk.passed
+
+  loop {
+    match replies.read_move(ask(story.move_prompt)) {
+      :walk_on => return
+      :unclear => speak(voice.small_talk(walk.ogre))
+      :correct(hand, typed) => {
+        phrase = typed else ask_about(hand) else continue
+        said = understand(walk.ogre, phrase) else continue
+        speak(voice.protest(hand, walk.ogre.holding(hand)))
+        walk.correct(hand, said)
+        speak(voice.react(hand, walk.ogre.holding(hand)))
+        return
+      }
+    }
+  }
+}
+
+// Returns none if the ogre is already holding the words, or the player takes them back.
+fn understand(ogre: Ogre, phrase: Phrase) -> Memory? {
+  claim if succeeds and result is some(said) { ogre.hand_with(said.phrase.key) is none }
+
+  if ogre.hand_with(phrase.key) is not none {
+    speak(story.already_holding(phrase))
+    return none
+  }
+
+  if ogre.recall(phrase.key) is some(known) {
+    speak(story.heard_before(known))
+    return known
+  }
+
+  Memory(phrase, try identify(phrase))
+}
+
 fn ask_about(hand: Hand) -> Phrase? {
   replies.read_answer(hand, ask(screen.speech(story.question(hand))))
 }
@@ -91,12 +134,18 @@ fn identify(phrase: Phrase) -> Kind? {
   }
 }
 
+// Reads a reply. Wherever it asks, the player may get help or quit.
 fn ask(prompt: Str) -> Text {
-  show(prompt)
-  bytes = io.read_stdin_line(system.no_limit) else fail PlayerLeft {}
-  line = bytes.utf8_lossy()
-  if replies.is_command(line, "quit|exit|bye|goodbye") { fail PlayerLeft {} }
-  line
+  loop {
+    show(prompt)
+    bytes = io.read_stdin_line(system.no_limit) else fail PlayerLeft {}
+    line = bytes.utf8_lossy()
+    if replies.is_command(line, "quit|exit|bye|goodbye") { fail PlayerLeft {} }
+    if not replies.is_command(line, "help|rules") { return line }
+
+    narrate(story.rules)
+    show(screen.moods())
+  }
 }
 
 fn narrate(text: Str) { show(screen.prose(text)) }

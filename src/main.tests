@@ -72,3 +72,55 @@ test "the spins that are announced are the ones that happen" with scenarios {
     "--parade 1.",
   ])
 }
+
+// Answers honestly and sets off. Susan is then in FEAR, with spins of 1, 2, 3 and 2 to come.
+fn play_from_first_crossroads(input: Str) -> Text { play("{honest_answers}\n{input}") }
+
+test "a far home in the right hand at the last moment wins" with scenarios {
+  expect has_in_order(play_from_first_crossroads("\n\nname rice\nfear the Moon\n"), [
+    "\"Susan\"",
+    "| HOME ++ . food rice |",
+    "| HOME . x far away the Moon |",
+    "YOU WIN",
+  ])
+}
+
+test "a far home without enough fondness ends in a huff" with scenarios {
+  expect has_in_order(play_from_first_crossroads("supper Bob\nsomeone\n\n\nfear Mars\n"), [
+    "Fondness 5, grudges 8.",
+    "going home to Mars",
+    "NEARLY",
+  ])
+}
+
+test "one correction is followed at once by the next spin" with scenarios {
+  expect has_in_order(play_from_first_crossroads("name Mars\nname Pluto\n"), [
+    "Crossroads 2",
+    "| FEAR + x far away Mars |",
+    "Crossroads 3",
+    "| SUPPER + x far away Pluto |",
+  ])
+}
+
+test "a line that the ogre can't use doesn't cost the correction" with scenarios {
+  wasted = each("nice tusks\n", "help\n", "name susan\n", "name\n\n", "name Zork\n\n")
+  printed = play_from_first_crossroads("{wasted}name Mars\n")
+  expect has_in_order(printed, ["Crossroads 2", "| FEAR + x far away Mars |"])
+  expect not printed.contains("Crossroads 3")
+}
+
+test "naming only a hand gets its question again" with scenarios {
+  expect has_in_order(play_from_first_crossroads("home\non Mars\n"), [
+    "Crossroads 1",
+    "where do I live?",
+    "| NAME + . far away Mars |",
+  ])
+}
+
+test "words that are said again bring their grudge back" with scenarios {
+  expect has_in_order(play_from_first_crossroads("fear wasps\nname SUSAN\n"), [
+    "I kept the grudge",
+    "Crossroads 3",
+    "| SUPPER + x someone Susan |",
+  ])
+}

@@ -66,7 +66,7 @@ pub fn Ogre.spin(edit self, spin: Spin) {
 
 // Puts new words in one hand. Words that it has heard before come back as it remembers them.
 pub fn Ogre.correct(edit self, hand: Hand, said: Memory) {
-  require @hand_with(said.phrase.key) is none
+  proved require @hand_with(said.phrase.key) is none
 
   claim @holding(hand) == ((old self).recall(said.phrase.key) else said).landed_in(hand)
   claim every other: Hand {

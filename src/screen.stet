@@ -2,6 +2,7 @@
 import unicode
 import unicode/wrapping
 import ./hands { Hand }
+import ./memory { Kind, Mood, reaction }
 import ./voice { Remark }
 import ./walk { Walk }
 
@@ -40,12 +41,33 @@ pub fn board(walk: Walk) -> Text {
     ])
   }
 
-  var lines = unicode.format_table(rows, []).lines().map(line => "  | {line}")
   fondness = Hand.all.sum(hand => walk.ogre.holding(hand).fondness)
   grudges = Hand.all.sum(hand => walk.ogre.holding(hand).grudges)
   ahead = if walk.is_over() { "" } else { " Spins ahead: {spins_ahead(walk)}." }
-  lines.push("  | Fondness {fondness}, grudges {grudges}.{ahead}")
-  lines.join("\n")
+  panel(rows, "Fondness {fondness}, grudges {grudges}.{ahead}")
+}
+
+table mood_label(mood: Mood) -> Str {
+  :sulk    => "sulk x"
+  :swagger => "swagger"
+  :giggle  => "giggle +"
+}
+
+// Shows how the ogre takes each sort of thing in each hand.
+pub fn moods() -> Text {
+  var rows: List<List<Text>> = [["If it finds"]]
+  for hand in Hand.all { rows[0].push("in {hand.label}") }
+  for kind in Kind.all {
+    var row: List<Text> = [kind.label]
+    for hand in Hand.all { row.push(mood_label(reaction(hand, kind))) }
+    rows.push(row)
+  }
+
+  panel(rows, "A giggle leaves fondness (+) on your words, and a sulk a grudge (x).")
+}
+
+fn panel(rows: [List<Text>], footer: Str) -> Text {
+  (unicode.format_table(rows, []) + footer).lines().map(line => "  | {line}").join("\n")
 }
 
 fn tally(mark: Str, count: Size) -> Text {

@@ -24,3 +24,14 @@ test "a long speech hangs under its speaker, and fits the screen" {
   expect lines[0].starts_with("OGRE (giggling): hee") and lines[1].starts_with("    hee")
   expect lines.all(line => line.size <= width)
 }
+
+test "the table of moods" {
+  expect moods().lines()[..6] == [
+    "  | If it finds  in NAME   in FEAR  in SUPPER  in HOME",
+    "  | someone      swagger   sulk x   giggle +   sulk x",
+    "  | food         giggle +  sulk x   swagger    giggle +",
+    "  | a fright     giggle +  swagger  giggle +   sulk x",
+    "  | nearby       giggle +  sulk x   sulk x     swagger",
+    "  | far away     giggle +  sulk x   sulk x     swagger",
+  ]
+}

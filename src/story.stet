@@ -1,5 +1,6 @@
 // The narration, and the ogre's set speeches.
 import ./hands { Hand, Spin }
+import ./memory { Memory }
 import ./ogre { Ogre }
 import ./phrase { Phrase }
 import ./route { Crossroads, crossroads_count }
@@ -16,7 +17,7 @@ pub const opening = """
   The young people of the neighbourhood spent two months building this one. It has four hands and
   magnificent tusks. You've fallen into step beside it, and it has noticed.
 
-  (Type a line and press Enter. You can type quit at any time.)
+  (Type a line and press Enter. You can type help or quit at any time.)
   """
 
 pub fn greeting() -> Remark {
@@ -55,6 +56,16 @@ pub fn never_heard_of(phrase: Phrase) -> Remark {
 
 pub const kind_prompt = "(Say someone, food, fright, near or far. An empty line takes it back.)"
 
+pub fn heard_before(memory: Memory) -> Remark {
+  feeling = match memory.cheer().sign() {
+    -1 => "I put that down, but I kept the grudge."
+    1 => "Oh, I've MISSED that."
+    else => "That rings a gong."
+  }
+
+  Remark { manner: "remembering", speech: "\"{memory.phrase.words}\" again? {feeling}" }
+}
+
 pub fn farewell() -> Remark {
   Remark {
     manner: "waving all four hands",
@@ -76,6 +87,22 @@ pub fn briefing(spins: Str) -> Text {
 }
 
 pub const set_off_prompt = "(Press Enter to set off.)"
+
+pub const move_prompt = "(Correct one hand, as in: supper ice cream. Or press Enter to walk on.)"
+
+pub const rules = """
+  TO WIN, have somewhere far away in the HOME hand after the last crossroads, with more fondness
+  than grudges across the four hands.
+
+  EACH SPIN moves every answer along by the announced number of hands, from NAME to FEAR to SUPPER
+  to HOME and round to NAME again.
+
+  BETWEEN SPINS you may correct one answer. Type the hand and the new words, as in "fear the Moon"
+  or "you live in a cake". Think where they'll end up, and not where they start.
+
+  FEELINGS stick to your words each time they arrive in a hand, by a spin or from you. Words that
+  you replace stop counting, but if you say them again their feelings come back too.
+  """
 
 table scenery(crossroads: Crossroads) -> Str {
   :banyan => "The bearers step with care around the offerings of flowers and rice."

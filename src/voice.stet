@@ -81,6 +81,32 @@ pub fn Voice.quote(edit self, hand: Hand, memory: Memory) -> Remark {
   Remark { manner: "indignant", speech }
 }
 
+// Objects to losing an answer, before it gives in.
+pub fn Voice.protest(edit self, hand: Hand, memory: Memory) -> Remark {
+  asked = question_it_recalls(hand)
+  words = "\"{memory.phrase.words}\""
+  speech = @pick("protest", [
+    "But I asked {asked}, and you SAID {words}! Oh, very well. Give it here.",
+    "First it's {words}, and now it isn't. You should see someone about that memory.",
+    "So when I asked {asked} and you said {words}, that was a FIB? I'm putting it down.",
+    "Not {words}? I knew that. I was testing you. You took ages.",
+  ])
+
+  Remark { manner: "indignant", speech }
+}
+
+// Answers a line that it can't make anything of.
+pub fn Voice.small_talk(edit self, ogre: Ogre) -> Remark {
+  name = ogre.holding(:name).phrase.as_name()
+  speech = @pick("small talk", [
+    "Speak up, {name}, I'm right above the gongs. Which hand? Name, fear, supper or home?",
+    "Fascinating, {name}, but I've no hand free for it. Start with name, fear, supper or home.",
+    "You sound dizzy, {name}. Say name, fear, supper or home first, and then the new words.",
+  ])
+
+  Remark { manner: "cupping an ear", speech }
+}
+
 // Dwells on how it has come to feel about an answer. Returns none unless it feels strongly.
 fn Voice.brood(edit self, memory: Memory) -> Remark? {
   words = "\"{memory.phrase.words}\""

@@ -56,3 +56,10 @@ test "with nothing muddled, it has nothing to prove" {
   expect voice.take_stock(susans_ogre()).map(remark => remark.manner)
     == ["swaggering", "swaggering", "swaggering", "swaggering", "uneasy"]
 }
+
+test "every protest quotes the words that it's losing" (seed: Int, hand: Hand) {
+  var voice = Voice(seed)
+  for _ in 0..4 {
+    expect voice.protest(hand, said("my house", :near)).speech.contains("\"my house\"")
+  }
+}

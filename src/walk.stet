@@ -46,7 +46,7 @@ pub fn Walk.cross(edit self) {
 
 pub fn Walk.correct(edit self, hand: Hand, said: Memory) {
   proved require @may_correct
-  require @ogre.hand_with(said.phrase.key) is none
+  proved require @ogre.hand_with(said.phrase.key) is none
 
   claim not @may_correct and @passed == old @passed
   claim @ogre.holding(hand).phrase.key == said.phrase.key
