@@ -2,6 +2,7 @@
 import io
 import system
 import ./hands { Hand }
+import ./hints
 import ./lexicon
 import ./memory { Kind, Memory }
 import ./ogre { Ogre }
@@ -89,6 +90,7 @@ fn offer_correction(edit walk: Walk, edit voice: Voice) {
   loop {
     match replies.read_move(ask(story.move_prompt)) {
       :walk_on => return
+      :hint => narrate(story.advice(hints.find(walk)))
       :unclear => speak(voice.small_talk(walk.ogre))
       :correct(hand, typed) => {
         phrase = typed else ask_about(hand) else continue

@@ -124,3 +124,14 @@ test "words that are said again bring their grudge back" with scenarios {
     "| SUPPER + x someone Susan |",
   ])
 }
+
+test "a hint names the hand that's bound for HOME, and costs nothing" with scenarios {
+  expect has_in_order(play_from_first_crossroads("\n\nname rice\nhint\nfear Mars\n"), [
+    "smiling. Put somewhere new and far away in his FEAR hand.",
+    "YOU WIN",
+  ])
+}
+
+test "a hint admits when it's too late to cheer the ogre up" with scenarios {
+  expect play_from_first_crossroads("\n\n\nhint\n").contains("I doubt we can cheer him up")
+}

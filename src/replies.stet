@@ -6,6 +6,7 @@ import ./phrase { Phrase, bare, split_words }
 pub type Move =
   | walk_on
   | correct(Hand, Phrase?)  // with no words if only the hand was named
+  | hint
   | unclear
 
 // In these lists, the choices are parted by |, and a longer one comes before any that begins it.
@@ -55,6 +56,7 @@ pub fn read_answer(hand: Hand, line: Str) -> Phrase? {
 pub fn read_move(line: Str) -> Move {
   words = split_words(line)
   if words.is_empty() or is_one_of(words, ways_to_walk_on) { return :walk_on }
+  if is_one_of(words, "hint") { return :hint }
 
   sentence = without(words, interjections)
   for hand in Hand.all {

@@ -36,6 +36,8 @@ test "small talk isn't taken for a move" {
   expect read_move(each("I'm confused", "homework", "go away", "?", "the Moon")) == :unclear
 }
 
+test "a hint can be asked for" { expect read_move("Hint?") == :hint }
+
 test "a command has to be the whole line" {
   expect is_command(" Quit! ", "quit")
   expect not is_command("quit sulking", "quit")

@@ -1,6 +1,7 @@
 // The narration, and the ogre's set speeches.
 import ./hands { Hand, Spin }
-import ./memory { Memory }
+import ./hints { Hint }
+import ./memory { Kind, Memory }
 import ./ogre { Ogre }
 import ./phrase { Phrase }
 import ./route { Crossroads, crossroads_count }
@@ -88,7 +89,8 @@ pub fn briefing(spins: Str) -> Text {
 
 pub const set_off_prompt = "(Press Enter to set off.)"
 
-pub const move_prompt = "(Correct one hand, as in: supper ice cream. Or press Enter to walk on.)"
+pub const move_prompt =
+  "(Correct a hand, as in: supper ice cream. Or type hint, or Enter to walk on.)"
 
 pub const rules = """
   TO WIN, have somewhere far away in the HOME hand after the last crossroads, with more fondness
@@ -103,6 +105,30 @@ pub const rules = """
   FEELINGS stick to your words each time they arrive in a hand, by a spin or from you. Words that
   you replace stop counting, but if you say them again their feelings come back too.
   """
+
+table suggestion(kind: Kind) -> Str {
+  :someone => "somebody new"
+  :food    => "some new food"
+  :fright  => "a new fright"
+  :near    => "somewhere new and nearby"
+  :far     => "somewhere new and far away"
+}
+
+pub fn advice(hint: Hint) -> Text {
+  outlook = if hint.ending == :leaves_happily {
+    "We can send him off smiling."
+  } else {
+    "I doubt we can cheer him up in time, but he can still go."
+  }
+
+  move = if hint.correction is some((hand, kind)) {
+    "Put {suggestion(kind)} in his {hand.label} hand."
+  } else {
+    "Just walk on for now."
+  }
+
+  "Kadek counts on his fingers, and whispers. \"{outlook} {move}\""
+}
 
 table scenery(crossroads: Crossroads) -> Str {
   :banyan => "The bearers step with care around the offerings of flowers and rice."
