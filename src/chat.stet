@@ -129,8 +129,8 @@ fn ask_about(hand: Hand) -> Phrase? {
 fn identify(phrase: Phrase) -> Kind? {
   if lexicon.recognize(phrase) is some(kind) { return kind }
 
+  speak(story.never_heard_of(phrase))
   loop {
-    speak(story.never_heard_of(phrase))
     reply = Phrase.of(split_words(ask(story.kind_prompt))) else return none
     if lexicon.recognize(reply) is some(kind) { return kind }
   }

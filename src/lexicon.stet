@@ -12,10 +12,10 @@ const people = """
 
 const foods = """
   apple bakso banana bean biscuit bread burger cabbage cake candy carrot cheese chili chip chocolate
-  coconut coffee cookie corn curry custard doughnut dumpling durian egg food fries fruit goreng
-  jam klepon lawar mango mangoes nasi noodle omelette pancake papaya pasta peanut pie pineapple
-  pisang pizza porridge potato potatoes pudding rambutan rice salad sambal sandwich satay sate
-  sausage soup stew sushi taco tea tempe tempeh toast tofu waffle
+  coconut coffee cookie corn cream curry custard doughnut dumpling durian egg food fries fruit
+  goreng jam klepon lawar mango mangoes nasi noodle omelette pancake papaya pasta peanut pie
+  pineapple pisang pizza porridge potato potatoes pudding rambutan rice salad sambal sandwich satay
+  sate sausage soup stew sushi taco tea tempe tempeh toast tofu waffle
   """
 
 const frights = """
@@ -37,8 +37,11 @@ const far_places = """
   wales
   """
 
-// These can turn a phrase's meaning round, as in "not far".
-const negations = "isn't never no not nowhere"
+// These don't change what sort of thing a phrase names.
+const little_words = """
+  a an and angry away big cold fried giant hot ice is it it's its little lots my next of old our
+  really small some something somewhere spicy that's the tiny very your
+  """
 
 table vocabulary(kind: Kind) -> Str {
   :someone => people
@@ -48,18 +51,18 @@ table vocabulary(kind: Kind) -> Str {
   :far     => far_places
 }
 
-// Returns none unless the words point to exactly one kind. A wrong guess could cost the player the
-// game, while asking costs only a line.
+// Returns none unless every word that matters points to the same kind, since a sea bass isn't far
+// away. A wrong guess could cost the player the game, while asking costs only a line.
 pub fn recognize(phrase: Phrase) -> Kind? {
   words = unicode.words(phrase.words).map(word => bare(word))
-  if mentions(words, negations) { return none }
+  telling = words.filter(word => not little_words.words().has(word))
+  if telling.is_empty() { return none }
 
-  kinds = Kind.all.filter(kind => mentions(words, vocabulary(kind)))
-  if kinds.size == 1 { kinds[0] } else { none }
+  Kind.all.first_where(kind => telling.all(word => is_listed(word, vocabulary(kind))))
 }
 
-fn mentions(words: [Text], entries: Str) -> Bool {
-  words.any(word => entries.words().any(entry => is_form_of(word, entry)))
+fn is_listed(word: Str, entries: Str) -> Bool {
+  entries.words().any(entry => is_form_of(word, entry))
 }
 
 fn is_form_of(word: Str, entry: Str) -> Bool {

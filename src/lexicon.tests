@@ -4,14 +4,19 @@ fn kind_of(line: Str) -> Kind? { recognize(phrase_of(line)) }
 
 test "it knows some everyday things, in any case and in the plural" {
   expect kind_of("my Uncle") == :someone
-  expect kind_of(each("fried bananas", "sandwiches", "nasi goreng")) == :food
+  expect kind_of(each("fried bananas", "sandwiches", "ice cream", "nasi goreng")) == :food
   expect kind_of(each("GEESE!", "taxes", "the dark")) == :fright
-  expect kind_of(each("my aunt's house", "next door")) == :near
-  expect kind_of(each("a cave on the Moon", "far, far away")) == :far
+  expect kind_of(each("my house", "next door")) == :near
+  expect kind_of(each("the Moon", "it's somewhere far", "far, far away")) == :far
 }
 
 test "it doesn't guess when the words are unknown, mixed or negated" {
   expect kind_of(each("Gerald", "a house on the Moon", "moon cake", "not far")) is none
+}
+
+test "one known word among others isn't enough" {
+  expect kind_of(each("sea bass", "a Mars bar", "a castle in the dark", "the big")) is none
+  expect kind_of(each("my aunt's house", "a cave on the Moon")) is none
 }
 
 test "part of a word isn't the word" {

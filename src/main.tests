@@ -41,8 +41,8 @@ test "an empty or repeated answer is asked for again" with scenarios {
 test "it asks about a home that it doesn't know, until it's told or the words are taken back"
     with scenarios {
   printed = play("Susan\nrice\ngeese\nZork\n\nXanadu\nhmm\nit's far away\n")
-  expect printed.count("where do I live?") == 2 and printed.count("Ah yes, \"Xanadu\"") == 2
-  expect has_in_order(printed, ["Xanadu", "Xanadu", "(swaggering)", "Xanadu"])
+  expect printed.count("where do I live?") == 2 and printed.count("(Say someone, food") == 3
+  expect has_in_order(printed, ["Ah yes, \"Xanadu\"", "(swaggering)", "Xanadu"])
 }
 
 test "quitting, or the end of the input, gets a goodbye" with scenarios {
