@@ -54,7 +54,7 @@ pub fn read_answer(hand: Hand, line: Str) -> Phrase? {
 }
 
 pub fn read_move(line: Str) -> Move {
-  words = split_words(line)
+  words = split_words(with_space_after_label(line))
   if words.is_empty() or is_one_of(words, ways_to_walk_on) { return :walk_on }
   if is_one_of(words, "hint") { return :hint }
 
@@ -65,4 +65,10 @@ pub fn read_move(line: Str) -> Move {
   }
 
   :unclear
+}
+
+// Turns "home:Mars" into "home Mars", and leaves any other colon alone.
+fn with_space_after_label(line: Str) -> Text {
+  (label, some(rest)) = line.cut(':') else return line
+  if Hand.from_name(bare(label)) is none { line } else { "{label} {rest}" }
 }

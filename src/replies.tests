@@ -22,9 +22,11 @@ test "a sentence that stops short is no answer" {
 test "a correction names a hand, and then the new words" {
   expect read_move(each("supper cake", "SUPPER: cake", "supper = cake", "No, you eat cake!"))
     == correction(:supper, "cake")
-  expect read_move(each("home Mars", "change home to Mars", "actually your home is on Mars"))
-    == correction(:home, "Mars")
+  expect read_move(
+    each("home Mars", "home:Mars", "change home to Mars", "actually your home is on Mars")
+  ) == correction(:home, "Mars")
   expect read_move("name my home") == correction(:name, "my home")
+  expect read_move("fear 5:30 alarms") == correction(:fear, "5:30 alarms")
   expect read_move("fear") == :correct(:fear, none)
 }
 
