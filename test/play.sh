@@ -1,0 +1,59 @@
+#!/bin/sh
+# Plays the built program, $PROGRAM. It runs in an empty folder.
+set -eu
+
+expect_text() {
+  grep -qF -- "$1" out || { echo "expected '$1', but the game ended with:"; tail -n 20 out; exit 1; }
+}
+
+# The game in README.md.
+printf '%s\n' Susan 'fried bananas' geese 'my house' '' '' '' 'name rice' 'fear the Moon' |
+  "$PROGRAM" --parade 1 > out
+expect_text 'YOU WIN'
+if grep -q '.\{80\}' out; then echo "a line is too wide"; exit 1; fi
+
+# A player who waits for each prompt before answering, and does as the hints say, wins.
+mkfifo said heard
+"$PROGRAM" < said > heard &
+exec 3> said
+: > out
+turn=0
+advice=
+while IFS= read -r line; do
+  printf '%s\n' "$line" >> out
+  case $line in
+    *'What is your name?') echo Susan ;;
+    *'having for supper?') echo rice ;;
+    *'be afraid of?') echo geese ;;
+    *'where do I live?') echo my house ;;
+    '(Press Enter'*) echo ;;
+    '(Say someone'*) echo "$kind" ;;
+    '(Correct a hand'*)
+      case $advice in
+        '') echo hint ;;
+        *'Just walk on'*) echo ;;
+        *)
+          turn=$((turn + 1))
+          hand=$(echo "$advice" | sed 's/.*in his \([A-Z]*\) hand.*/\1/')
+          kind=$(echo "$advice" | sed -E 's/.*Put .*(somebody|food|fright|nearby|far) .*/\1/')
+          echo "$hand thing $turn"
+          ;;
+      esac
+      advice=
+      ;;
+    'Kadek counts'*) advice=$line ;;
+    *) if [ -n "$advice" ]; then advice="$advice $line"; fi ;;
+  esac >&3
+done < heard
+exec 3>&-
+wait $!
+expect_text 'YOU WIN'
+
+# Bytes that aren't text, an escape code and a very long answer all get to the end of the walk.
+{
+  printf 'Su\377san\r\n\033[2Jrice\n'
+  yes honk | head -n 50000 | tr '\n' ' '
+  printf '\nmy house\n\n\n\n\n\n'
+} | "$PROGRAM" --parade 1 > out
+expect_text 'The ogre stayed'
+if grep -q "$(printf '\033')" out; then echo "an escape code was printed"; exit 1; fi
