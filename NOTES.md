@@ -20,3 +20,19 @@
 5. However I answered and whatever the route, careful talk can still win after the first spin.
 6. When it quotes me, the words are mine, even though it has the question wrong.
 7. The joke is on the ogre, and never on the ceremony or the people who keep it.
+
+## Other rules that a player would notice
+
+- The first correction comes after the first spin, so there are four in all.
+- A route's spins never add up to whole turns, so the first home never ends up back in HOME.
+- Every answer is someone, food, a fright, nearby or far away, and stays so for the whole game. The
+  ogre guesses only if it knows every word that matters. Otherwise it asks, and believes the reply.
+- In the opening questions, a name is always someone, and an unknown supper or fear is taken to be
+  food or a fright without asking.
+- Answers that differ only in case, outer punctuation or a leading article are the same words. The
+  ogre refuses words that it's already holding.
+- Replaced words don't count toward the ending unless they're said again.
+- `help`, `rules`, `quit`, `exit`, `bye` and `goodbye` are commands at every prompt, when they're
+  the whole line. Quitting, the end of the input and all three endings exit with 0.
+- Hints are free, and plan only with new words. So they can miss a win that needs an old favourite
+  to be said again.
