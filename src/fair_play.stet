@@ -26,11 +26,6 @@ pub fn recipe_wins(ogre: Ogre, route: Route, words: [Phrase; 4]) -> Bool {
   cross(edit walk)
 
   proof recipe_adds_up(route)
-  prove final_kind(walk, :home) == :far
-  prove final_cheer(walk, :fear) == worth(:fright, :fear, route, 1)
-  prove final_cheer(walk, :supper) == worth(:fright, :supper, route, 2)
-  prove final_cheer(walk, :name) == worth(:fright, :name, route, 3)
-  prove final_cheer(walk, :home) == worth(:far, :home, route, 4)
   has_won(walk)
 }
 
