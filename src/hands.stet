@@ -26,6 +26,11 @@ pub fn Hand.before(self, spin: Spin) -> Hand {
   @after(Hand.all.size - spin)
 }
 
+// Returns a value for each hand, in the ring's order.
+pub inline fn for_each_hand<T>(value: fn(Hand) -> T) -> [T; 4] {
+  [value(:name), value(:fear), value(:supper), value(:home)]
+}
+
 test "a spin of one moves along the ring, and HOME wraps round to NAME" {
   expect Hand.all.map(hand => hand.after(1)) == [:fear, :supper, :home, :name]
 }

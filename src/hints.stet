@@ -1,6 +1,5 @@
 // Searches for the best correction, by trying every way to play out the walk with new words.
-import arrays
-import ./hands { Hand, Spin }
+import ./hands { Hand, Spin, for_each_hand }
 import ./memory { Kind, reaction }
 import ./walk { Ending, Walk }
 
@@ -18,7 +17,7 @@ type Outcome = (Bool, Int)
 pub fn find(walk: Walk) -> Hint {
   proved require walk.may_correct
 
-  tokens = arrays.map(Hand.all, hand => {
+  tokens = for_each_hand(hand => {
     Token { kind: walk.ogre.holding(hand).kind, cheer: walk.ogre.holding(hand).cheer() }
   })
 
@@ -57,7 +56,7 @@ fn left_alone(tokens: Tokens, spins: [Spin]) -> Outcome {
 }
 
 fn spun(tokens: Tokens, spin: Spin) -> Tokens {
-  arrays.map(Hand.all, hand => landed(tokens[Int(hand.before(spin))], hand))
+  for_each_hand(hand => landed(tokens[Int(hand.before(spin))], hand))
 }
 
 fn landed(token: Token, hand: Hand) -> Token {

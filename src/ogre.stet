@@ -1,6 +1,5 @@
 // All that the ogre remembers: an answer in each hand, and those that it has been told to put down.
-import arrays
-import ./hands { Hand, Spin }
+import ./hands { Hand, Spin, for_each_hand }
 import ./memory { Memory }
 
 pub type Ogre {
@@ -61,7 +60,7 @@ pub fn Ogre.spin(edit self, spin: Spin) {
     @holding(hand.after(spin)) == (old self).holding(hand).landed_in(hand.after(spin))
   }
 
-  @held = arrays.map(Hand.all, hand => @holding(hand.before(spin)).landed_in(hand))
+  @held = for_each_hand(hand => @holding(hand.before(spin)).landed_in(hand))
 }
 
 // Puts new words in one hand. Words that it has heard before come back as it remembers them.

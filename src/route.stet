@@ -1,5 +1,4 @@
 // The parade's crossroads, and the spin that the bearers announce for each.
-import arrays
 import random
 import ./hands { Spin }
 
@@ -22,7 +21,8 @@ pub fn draw(seed: Int) -> Route {
 
   var rng = random.new(seed)
   loop {
-    route: Route = arrays.map(Crossroads.all, _ => rng.between(1, 3))
+    var route: Route = [1; crossroads_count]
+    for edit spin in route { spin = rng.between(1, 3) }
     if route.sum() % 4 != 0 { return route }
   }
 }
