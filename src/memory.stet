@@ -34,7 +34,12 @@ pub type Memory {
   pub readonly fondness: Size = 0,
 }
 
-pub fn Memory.new(take phrase: Phrase, kind: Kind) -> Memory { Memory { phrase, kind } }
+pub fn Memory.new(take phrase: Phrase, kind: Kind) -> Memory {
+  claim result.phrase == phrase and result.kind == kind
+  claim result.grudges == 0 and result.fondness == 0
+
+  Memory { phrase, kind }
+}
 
 // A sulk leaves a grudge on the words and a giggle leaves fondness. A swagger leaves nothing, since
 // the ogre is only thinking of itself.

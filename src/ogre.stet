@@ -21,6 +21,20 @@ pub type Ogre {
 
 // Returns none if two of the answers are the same words.
 pub fn Ogre.hearing(name: Memory, fear: Memory, supper: Memory, home: Memory) -> Ogre? {
+  spec keys = [name.phrase.key, fear.phrase.key, supper.phrase.key, home.phrase.key]
+  claim (result is not none) == every i in 0..4, j in 0..i { keys[i] != keys[j] }
+  claim if result is some(ogre) {
+    ogre.holding(:name) == name.landed_in(:name)
+      and ogre.holding(:fear) == fear.landed_in(:fear)
+      and ogre.holding(:supper) == supper.landed_in(:supper)
+      and ogre.holding(:home) == home.landed_in(:home)
+  }
+
+  // It remembers nothing that it wasn't told.
+  claim if result is some(ogre) {
+    every key: Text { keys.has(key) or ogre.recall(key) is none }
+  }
+
   held = [
     name.landed_in(:name),
     fear.landed_in(:fear),

@@ -20,7 +20,21 @@ pub type Walk {
   // What the bearers have announced never changes.
   claim every method { @route == old @route }
 
-pub fn Walk.new(take ogre: Ogre, route: Route) -> Walk { Walk { ogre, route } }
+  // Nothing on the walk makes the ogre forget any words, or lose a grudge or a fondness for them.
+  claim every method {
+    every key: Text {
+      if (old @ogre).recall(key) is some(earlier) {
+        @ogre.recall(key) is some(now) and now.continues(earlier)
+      }
+    }
+  }
+
+pub fn Walk.new(take ogre: Ogre, route: Route) -> Walk {
+  claim identical(result.ogre, ogre) and result.route == route
+  claim result.passed == 0 and not result.may_correct
+
+  Walk { ogre, route }
+}
 
 pub fn Walk.is_over(self) -> Bool { @passed == crossroads_count }
 
@@ -34,6 +48,11 @@ pub fn Walk.cross(edit self) {
   claim every hand: Hand {
     @ogre.holding(hand.after(announced))
       == (old @ogre).holding(hand).landed_in(hand.after(announced))
+  }
+
+  // Words that it has put down stay just as they were.
+  claim every key: Text {
+    if (old @ogre).hand_with(key) is none { @ogre.recall(key) == (old @ogre).recall(key) }
   }
 
   claim @passed == old @passed + 1
@@ -52,6 +71,12 @@ pub fn Walk.correct(edit self, hand: Hand, said: Memory) {
   claim @ogre.holding(hand).phrase.key == said.phrase.key
   claim every other: Hand {
     other == hand or @ogre.holding(other) == (old @ogre).holding(other)
+  }
+
+  // Words that are said again come back with their feelings, and the replaced ones keep theirs.
+  claim @ogre.holding(hand) == ((old @ogre).recall(said.phrase.key) else said).landed_in(hand)
+  claim every key: Text {
+    key == said.phrase.key or @ogre.recall(key) == (old @ogre).recall(key)
   }
 
   @ogre.correct(hand, said)
