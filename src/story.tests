@@ -1,0 +1,67 @@
+import ./replies
+import ./samples { said, susans_ogre }
+
+// Returns the hands that a text names after `lead`, up to the end of that sentence.
+fn hands_named_after(text: Str, lead: Str) -> List<Hand> {
+  (_, some(rest)) = text.cut_text(lead) else panic("the text doesn't say: {lead}")
+  rest.cut('.').0.words().filter_map(word => Hand.all.first_where(hand => hand.label == word))
+}
+
+test "the briefing and the help give the ring that the spins follow" {
+  (text, lead) = each((briefing("1"), "slips along"), ("{rules}", "EACH SPIN"))
+  ring = hands_named_after(text, lead)
+  expect ring.size == 5
+  for at in 1..ring.size { expect ring[at] == ring[at - 1].after(1) }
+}
+
+test "the help's examples are corrections that the ogre understands" {
+  (text, example, hand) = each(
+    ("{rules}", "fear the Moon", Hand.fear),
+    ("{rules}", "you live in a cake", Hand.home),
+    ("{move_prompt}", "supper ice cream", Hand.supper),
+  )
+
+  expect text.contains(example)
+  expect replies.read_move(example) is :correct(named, some(_)) and named == hand
+}
+
+test "its last words take each answer for what its hand holds" {
+  ogre = susans_ogre()
+  expect last_words(:leaves_happily, ogre).speech
+    == "Is that the time? It's a long way to your house, and I've left fried bananas on the stove. "
+      + "Goodbye, dear Susan! Watch out for geese. I shall remember tonight EXACTLY."
+  expect last_words(:leaves_in_a_huff, ogre).speech
+    == "I am going home to your house, Susan, where I am appreciated. I shall take fried bananas "
+      + "with me. You may keep geese. Do not wave."
+  expect last_words(:stays, ogre).speech
+    == "Leave? Whatever for? My home is your house, and that's no distance at all. Wake me when "
+      + "you've cooked fried bananas, Susan. And check under me for geese."
+}
+
+test "it greets words that are said again with the feeling that it kept" {
+  cake = said("my CAKE", :food)
+  expect heard_before(cake.landed_in(:fear)).speech
+    == "\"my CAKE\" again? I put that down, but I kept the grudge."
+  expect heard_before(cake.landed_in(:name)).speech == "\"my CAKE\" again? Oh, I've MISSED that."
+  expect heard_before(cake.landed_in(:fear).landed_in(:name)).speech
+    == "\"my CAKE\" again? That rings a gong."
+}
+
+test "a hint names its own hand and sort of thing" {
+  (hand, label) = each((Hand.name, "NAME"), (:fear, "FEAR"), (:supper, "SUPPER"), (:home, "HOME"))
+  (kind, sort) = each(
+    (Kind.someone, "somebody new"),
+    (:food, "some new food"),
+    (:fright, "a new fright"),
+    (:near, "somewhere new and nearby"),
+    (:far, "somewhere new and far away"),
+  )
+
+  hint = Hint { correction: (hand, kind), ending: :leaves_happily }
+  expect advice(hint).ends_with("smiling. Put {sort} in his {label} hand.\"")
+}
+
+test "a hint with no correction says to walk on" {
+  hint = Hint { correction: none, ending: :leaves_in_a_huff }
+  expect advice(hint).ends_with("he can still go. Just walk on for now.\"")
+}
