@@ -1,4 +1,5 @@
 // Values that the tests of several modules share.
+import ./hands { Hand }
 import ./memory { Kind, Memory }
 import ./ogre { Ogre }
 import ./phrase { Phrase, split_words }
@@ -15,4 +16,17 @@ pub fn susans_ogre() -> Ogre {
     supper: said("fried bananas", :food),
     home: said("my house", :near),
   ) else panic("the answers all differ")
+}
+
+// This is written out again on purpose. Borrowing the voice's table would hide a slip in it.
+table recalled_question(hand: Hand) -> Str {
+  :name   => "what your name was"
+  :fear   => "what I should fear"
+  :supper => "what was for supper"
+  :home   => "where I lived"
+}
+
+// Returns the hands whose questions a speech says that the ogre asked.
+pub fn questions_recalled_in(speech: Str) -> List<Hand> {
+  Hand.all.filter(hand => speech.contains(recalled_question(hand)))
 }

@@ -35,6 +35,10 @@ pub fn Voice.react(edit self, hand: Hand, memory: Memory) -> Remark {
 
 // Goes through all four hands after a spin, and proves its point about one of the muddles.
 pub fn Voice.take_stock(edit self, ogre: Ogre) -> List<Remark> {
+  // Whatever it reacts to or quotes is really in the hand that it's talking about.
+  claim before Voice.react(_, hand, memory) { memory == ogre.holding(hand) }
+  claim before Voice.quote(_, hand, memory) { memory == ogre.holding(hand) }
+
   sulks = hands_in_mood(ogre, :sulk)
   quoted = @rng.choice(if sulks.is_empty() { hands_in_mood(ogre, :giggle) } else { sulks })
 

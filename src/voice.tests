@@ -1,5 +1,5 @@
 import ./memory { Kind }
-import ./samples { phrase_of, said, susans_ogre }
+import ./samples { phrase_of, questions_recalled_in, said, susans_ogre }
 
 test "every retort mentions the player's words" {
   lines = retorts.about(each(Hand.all), each(Kind.all), phrase_of("Xyzzy"))
@@ -10,6 +10,38 @@ test "it has the spec's jokes" {
   expect retorts.about(:name, :food, phrase_of("fried bananas"))[0].contains("Fried Bananas")
   expect retorts.about(:fear, :near, phrase_of("my house"))[0].contains("terrified of your house")
   expect retorts.about(:supper, :someone, phrase_of("Susan"))[0].contains("Is Susan served hot?")
+}
+
+// One phrase from each list of retorts, which would be wrong for any other hand or sort of thing.
+table telltale(hand: Hand, kind: Kind) -> Str {
+  :name   | :someone => "A fine, small name"
+  :name   | :food    => "Were your parents very hungry?"
+  :name   | :fright  => "do your roar"
+  :name   | :near    => "I could move right into you"
+  :name   | :far     => "come all this way"
+  :fear   | :someone => "behind the gongs? Hide me."
+  :fear   | :food    => "On a PLATE?"
+  :fear   | :fright  => "a fear worthy of me"
+  :fear   | :near    => "you're walking me right past"
+  :fear   | :far     => "All that way off, and biding its time"
+  :supper | :someone => "Does one say hello first"
+  :supper | :food    => "forty helpings"
+  :supper | :fright  => "the screams on the side"
+  :supper | :near    => "I licked a corner"
+  :supper | :far     => "stone cold by the time it gets here"
+  :home   | :someone => "it keeps walking about"
+  :home   | :food    => "eaten the spare room"
+  :home   | :fright  => "I shan't get a wink"
+  :home   | :near    => "I need never leave"
+  :home   | :far     => "I really must be getting back"
+}
+
+test "its retorts are about the hand, and the sort of thing that's in it" {
+  hand = each(Hand.all)
+  kind = each(Kind.all)
+  var voice = Voice(1)
+  heard = List.filled_by(4, _ => voice.react(hand, said("Xyzzy", kind)).speech)
+  expect heard.any(speech => speech.contains(telltale(hand, kind)))
 }
 
 test "its manner follows what it thinks was said" {
@@ -30,7 +62,7 @@ test "every quote has the player's exact words, and the hand's question" (seed: 
   var voice = Voice(seed)
   for _ in 0..6 {
     speech = voice.quote(hand, said("my \{big} HOUSE", :near)).speech
-    expect speech.contains("\"my \{big} HOUSE\"") and speech.contains(question_it_recalls(hand))
+    expect speech.contains("\"my \{big} HOUSE\"") and questions_recalled_in(speech) == [hand]
   }
 }
 
@@ -61,5 +93,22 @@ test "every protest quotes the words that it's losing" (seed: Int, hand: Hand) {
   var voice = Voice(seed)
   for _ in 0..4 {
     expect voice.protest(hand, said("my house", :near)).speech.contains("\"my house\"")
+  }
+}
+
+test "a protest that recalls a question recalls its own hand's" (seed: Int, hand: Hand) {
+  var voice = Voice(seed), recalled = List<Hand>()
+  for _ in 0..4 {
+    recalled += questions_recalled_in(voice.protest(hand, said("my house", :near)).speech)
+  }
+
+  expect recalled == [hand, hand]
+}
+
+test "small talk addresses the player by what's in the NAME hand" (seed: Int) {
+  var voice = Voice(seed), ogre = susans_ogre()
+  ogre.spin(2)
+  for _ in 0..3 {
+    expect voice.small_talk(ogre).speech.contains(", Fried Bananas")
   }
 }
