@@ -30,7 +30,7 @@
 - In the opening questions, a name is always someone, and an unknown supper or fear is taken to be
   food or a fright without asking.
 - Answers that differ only in case, outer punctuation or a leading article are the same words. The
-  ogre refuses words that it's already holding.
+  ogre refuses words that it's already holding, and punctuation alone is no answer.
 - Replaced words don't count toward the ending unless they're said again.
 - `help`, `rules`, `quit`, `exit`, `bye` and `goodbye` are commands at every prompt, when they're
   the whole line. Quitting, the end of the input and all three endings exit with 0.

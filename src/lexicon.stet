@@ -2,7 +2,7 @@
 // of the kinds, so a reply to "what sort of thing is it?" is read in the same way.
 import unicode
 import ./memory { Kind }
-import ./phrase { Phrase, bare }
+import ./phrase { Phrase }
 
 const people = """
   aunt auntie baby boss brother cousin dad daughter dentist doctor father friend grandma grandfather
@@ -54,8 +54,7 @@ table vocabulary(kind: Kind) -> Str {
 // Returns none unless every word that matters points to the same kind, since a sea bass isn't far
 // away. A wrong guess could cost the player the game, while asking costs only a line.
 pub fn recognize(phrase: Phrase) -> Kind? {
-  words = unicode.words(phrase.words).map(word => bare(word))
-  telling = words.filter(word => not little_words.words().has(word))
+  telling = unicode.words(phrase.key).filter(word => not little_words.words().has(word))
   if telling.is_empty() { return none }
 
   Kind.all.first_where(kind => telling.all(word => is_listed(word, vocabulary(kind))))

@@ -10,6 +10,10 @@ test "it knows some everyday things, in any case and in the plural" {
   expect kind_of(each("the Moon", "it's somewhere far", "far, far away")) == :far
 }
 
+test "the same words are the same sort of thing, whatever punctuation is around them" {
+  expect kind_of(each("'the Moon'", "(Moon)", "Moon…", "- the Moon -")) == :far
+}
+
 test "it doesn't guess when the words are unknown, mixed or negated" {
   expect kind_of(each("Gerald", "a house on the Moon", "moon cake", "not far")) is none
 }

@@ -14,7 +14,7 @@ pub fn split_words(line: Str) -> List<Text> {
   unicode.words(line).map(word => printf.replace_control_chars(word))
 }
 
-// Returns the form in which a word is compared: in lower case, with no punctuation around it.
+// Returns a word in lower case, without the marks that part or end a sentence.
 pub fn bare(word: Str) -> Text {
   unicode.name_key(unicode.trim_where(word, is_padding)).replace("’", "'")
 }
@@ -23,15 +23,20 @@ fn is_padding(c: Char) -> Bool {
   c is ' ' | '.' | ',' | '!' | '?' | ';' | ':' | '=' | '"' | '“' | '”'
 }
 
+// This is wider than the padding. Brackets and apostrophes are quoted back, but make no new words.
+fn is_punctuation(c: Char) -> Bool { is_padding(c) or unicode.category(c).label.starts_with("P") }
+
 // Returns none if the words are nothing but punctuation.
 pub fn Phrase.of(typed: [Text]) -> Phrase? {
   joined = typed.join(" ")
   words = unicode.trim_where(joined, is_padding)
-  if words.is_empty() { return none }
+  parts = unicode.words(words)
+    .map(word => bare(unicode.trim_where(word, is_punctuation)))
+    .filter(part => not part.is_empty())
+  if parts.is_empty() { return none }
 
-  var parts = unicode.words(words).map(word => bare(word))
-  if parts.size > 1 and articles.has(parts[0]) { _ = parts.remove(0) }
-  Phrase { words, key: parts.join(" ") }
+  start = parts.find_where(part => not articles.has(part)) else parts.size - 1
+  Phrase { words, key: parts[start..].join(" ") }
 }
 
 // Returns the words from the ogre's side, so that "my house" becomes "your house".

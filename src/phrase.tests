@@ -7,13 +7,35 @@ test "the words are kept as typed, without the space and punctuation around them
 }
 
 test "punctuation alone is no answer" {
-  expect Phrase.of(split_words(each("", "   ", "?", "... !"))) is none
+  expect Phrase.of(split_words(each("", "   ", "?", "... !", "-", "…", ":)"))) is none
 }
 
 test "case and a leading article don't make new words" {
   expect phrase(each("the Moon", "MOON!", "a  moon")).key == "moon"
   expect phrase("The").key == "the"
   expect phrase("my house").key != phrase("your house").key
+}
+
+test "no sort of outer punctuation makes new words" {
+  typed =
+    each("'Susan'", "‘Susan’", "(Susan)", "«Susan»", "*Susan*", "Susan…", "¡Susan!", "Susan -")
+  expect phrase(typed).key == "susan"
+  expect phrase(each("the 'Moon'", "the \" Moon", "(the Moon)", "a The Moon")).key == "moon"
+}
+
+test "any words stay the same words in capitals, in punctuation or after an article" (line: Text) {
+  plain = Phrase.of(split_words(line)) else return
+  for dressed in [line.upper_ascii(), "({line})", "- '{line}'…", "The {line}", "some {line}?"] {
+    expect phrase(dressed).key == plain.key
+  }
+}
+
+test "different words stay different" {
+  lines = [
+    "well", "we'll", "ice cream", "ice", "cream", "🍌", "🍎", "C", "C++", "Bob the cat", "Bob cat",
+  ]
+  expect Set.of(lines.map(line => phrase(line).key)).size == lines.size
+  expect phrase("Susan (again)").words == "Susan (again)"
 }
 
 test "the ogre says the words from its own side" {
