@@ -1,5 +1,8 @@
 // These tests run the real main on a simulated machine.
 import server/scenarios { run_command }
+import ./hands { Hand }
+import ./referee { Referee, Saying }
+import ./route { Route }
 
 const honest_answers = "Susan\nfried bananas\ngeese\nmy house\n"
 
@@ -134,4 +137,52 @@ test "a hint names the hand that's bound for HOME, and costs nothing" with scena
 
 test "a hint admits when it's too late to cheer the ogre up" with scenarios {
   expect play_from_first_crossroads("\n\n\nhint\n").contains("I doubt we can cheer him up")
+}
+
+fn first_parade_on_each_route() -> List<Int> {
+  var first = Map<Route, Int>()
+  for parade in 0..3000 { _ = first.get_or_insert(route.draw(parade), parade) }
+  first.values()
+}
+
+const parades: List<Int> = first_parade_on_each_route()
+
+expect parades.size == 183
+
+fn referee_at_first_crossroads(parade: Int) -> Referee {
+  var referee = Referee(parade)
+  referee.introduce(:name, :susan)
+  referee.introduce(:supper, :bananas)
+  referee.introduce(:fear, :geese)
+  referee.introduce(:home, :house)
+  referee.set_off()
+  referee
+}
+
+test "on every route, a player who only walks on sees it stay" with scenarios {
+  parade = each(parades)
+  scenarios.run(main, autostart: false, () => {
+    var referee = referee_at_first_crossroads(parade)
+    expect referee.finish() == :stays
+  })
+}
+
+test "on every route, a far home at the last moment gets it to leave" with scenarios {
+  parade = each(parades)
+  scenarios.run(main, autostart: false, () => {
+    var referee = referee_at_first_crossroads(parade)
+    for _ in 0..3 { referee.walk_on() }
+    referee.correct(referee.bound_for(:home), :moon)
+    expect referee.finish() != :stays
+  })
+}
+
+test "on every route, a careful talker who trusts the announcement wins" with scenarios {
+  parade = each(parades)
+  scenarios.run(main, autostart: false, () => {
+    var referee = referee_at_first_crossroads(parade)
+    recipe = [(Hand.fear, Saying.wasps), (:supper, :taxes), (:name, :thunder), (:home, :moon)]
+    for (goal, saying) in recipe { referee.correct(referee.bound_for(goal), saying) }
+    expect referee.finish() == :leaves_happily
+  })
 }

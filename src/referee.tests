@@ -1,0 +1,275 @@
+// Plays the real program a line at a time, and holds all that it prints to the rules in NOTES.md.
+//
+// The referee knows the route only from the briefing, and keeps its own ring, moods and score.
+// Don't have it borrow those from the game, or one slip would change both.
+import server/scenarios { HostProcess, becomes_true, start_command }
+import ./hands { Hand }
+import ./memory { Kind }
+import ./retorts
+import ./samples { phrase_of, questions_recalled_in }
+import ./walk { Ending }
+
+const ring: List<Hand> = [:name, :fear, :supper, :home]
+
+fn along(hand: Hand, count: Int) -> Hand {
+  at = ring.find(hand) else panic("every hand is in the ring")
+  ring[(at + count).floor_mod(4)]
+}
+
+table manner_for(kind: Kind, hand: Hand) -> Str {
+  :someone      | :name            => "swaggering"
+  :someone      | :supper          => "giggling"
+  :food         | :supper          => "swaggering"
+  :food         | :name or :home   => "giggling"
+  :fright       | :fear            => "swaggering"
+  :fright       | :name or :supper => "giggling"
+  :near or :far | :home            => "swaggering"
+  :near or :far | :name            => "giggling"
+  _             | _                => "sulking"
+}
+
+table board_label(kind: Kind) -> Str {
+  :someone => "someone"
+  :food    => "food"
+  :fright  => "a fright"
+  :near    => "nearby"
+  :far     => "far away"
+}
+
+table question(hand: Hand) -> Str {
+  :name   => "What is your name?"
+  :supper => "What am I having for supper?"
+  :fear   => "What should I be afraid of?"
+  :home   => "And where do I live?"
+}
+
+fn label(hand: Hand) -> Text { hand.name.upper_ascii() }
+
+// What a player may say, and what it names if the ogre knows it.
+pub table Saying | words: Str      | kind: Kind? {
+  susan          | "Susan"         | :someone
+  bananas        | "fried bananas" | :food
+  geese          | "geese"         | :fright
+  wasps          | "wasps"         | :fright
+  taxes          | "taxes"         | :fright
+  thunder        | "thunder"       | :fright
+  house          | "my house"      | :near
+  moon           | "the Moon"      | :far
+}
+
+data Answer { saying: Saying, kind: Kind, fondness: Size = 0, grudges: Size = 0 }
+
+fn Answer.quoted(self) -> Text { "\"{@saying.words}\"" }
+
+pub type Referee {
+  game: HostProcess,
+  parade: Int,
+  bytes_read: Size = 0,
+  unread: Deque<Text> = Deque(),  // paragraphs, each made into one line
+  held: Map<Hand, Answer> = Map(),
+  spins_ahead: List<Int> = [],
+}
+
+// Starts a game, and reads as far as the first question.
+pub fn Referee.new(parade: Int) -> Referee {
+  var referee = Referee { game: start_command("--parade {parade}"), parade }
+  referee.listen()
+  while not referee.next().starts_with("OGRE (booming)") {}
+  referee
+}
+
+fn Referee.listen(edit self) {
+  expect becomes_true(1s, () => @game.stdout().size > @bytes_read)
+  printed = @game.stdout()
+  for paragraph in printed[@bytes_read..].split_text("\n\n") {
+    @unread.push_back(paragraph.words().list().join(" "))
+  }
+
+  @bytes_read = printed.size
+}
+
+// Answers a prompt, which has to be the last thing that was printed.
+fn Referee.reply(edit self, prompt: Str, line: Str) {
+  expect @next().starts_with(prompt)
+  expect @unread.first() is none
+  @game.type_text("{line}\n")
+  @listen()
+}
+
+fn Referee.next(edit self) -> Text { @unread.pop_front() else panic("the game said too little") }
+
+fn Referee.is_next(self, manner: Str) -> Bool {
+  @unread.first() is some(paragraph) and paragraph.starts_with("OGRE ({manner})")
+}
+
+fn Referee.speech(edit self, manner: Str) -> Text {
+  paragraph = @next()
+  expect paragraph.starts_with("OGRE ({manner}): ")
+  paragraph.trim_prefix("OGRE ({manner}): ")
+}
+
+fn Referee.holding(self, hand: Hand) -> Answer { @held.get(hand) else panic("the hand is empty") }
+
+// Puts an answer in a hand, where the ogre has to react to it and feel accordingly.
+fn Referee.land(edit self, hand: Hand, take answer: Answer) {
+  manner = manner_for(answer.kind, hand)
+  expect retorts.about(hand, answer.kind, phrase_of(answer.saying.words)).has(@speech(manner))
+  if manner == "giggling" { answer.fondness += 1 }
+  if manner == "sulking" { answer.grudges += 1 }
+  @held[hand] = answer
+}
+
+fn Referee.answer_question(edit self, hand: Hand, line: Str) {
+  @reply("OGRE (opening its {label(hand)} hand): {question(hand)}", line)
+}
+
+// Gives an answer to one of the four opening questions.
+pub fn Referee.introduce(edit self, hand: Hand, saying: Saying) {
+  @answer_question(hand, saying.words)
+  kind = if hand == :name { Kind.someone } else { saying.kind else panic("it's known") }
+  @land(hand, Answer { saying, kind })
+}
+
+// Notes the spins that are announced, and goes through the first crossroads.
+pub fn Referee.set_off(edit self) {
+  (_, some(announced)) = @next().cut_text("this many hands: ") else panic("no spins were announced")
+  @spins_ahead = announced.trim_suffix(".").split_text(", ").filter_map(spin => spin.to_int())
+  expect @spins_ahead.size == 5 and @spins_ahead.sum() % 4 != 0
+  expect @next().starts_with("\"Between spins") and @next().starts_with("| If it finds")
+  @reply("(Press Enter to set off.)", "")
+  @watch_spin()
+}
+
+pub fn Referee.is_over(self) -> Bool { @spins_ahead.is_empty() }
+
+// Returns the hand whose answer will finish in `goal`, going by the announcement.
+pub fn Referee.bound_for(self, goal: Hand) -> Hand { along(goal, -@spins_ahead.sum()) }
+
+fn Referee.move(edit self, line: Str) { @reply("(Correct a hand", line) }
+
+pub fn Referee.walk_on(edit self) {
+  @move("")
+  @watch_spin()
+}
+
+pub fn Referee.correct(edit self, hand: Hand, saying: Saying) {
+  @move("{hand.name} {saying.words}")
+  protest = @speech("indignant")
+  expect protest.contains(@holding(hand).quoted())
+  expect questions_recalled_in(protest).all(recalled => recalled == hand)
+  @land(hand, Answer { saying, kind: saying.kind else panic("it's known") })
+  @watch_spin()
+}
+
+fn Referee.watch_spin(edit self) {
+  spin = @spins_ahead.remove(0)
+  expect @next().starts_with("=== Crossroads {5 - @spins_ahead.size} of 5")
+  _scenery = @next()
+  expect @next().ends_with("slips along {spin} {if spin == 1 { "hand" } else { "hands" }}.")
+
+  arriving = ring.map(hand => @holding(along(hand, -spin)))
+  var quoted = List<Hand>()
+  for at, hand in ring {
+    @land(hand, arriving[at])
+    if @is_next("indignant") {
+      quote = @speech("indignant")
+      expect quote.contains(@holding(hand).quoted()) and questions_recalled_in(quote) == [hand]
+      quoted.push(hand)
+    }
+  }
+
+  // It proves its point once, about something that's muddled.
+  muddled = ring.filter(hand => manner_for(@holding(hand).kind, hand) != "swaggering")
+  if muddled.is_empty() { _ = @speech("uneasy") }
+  expect quoted.size == min(muddled.size, 1) and quoted.all(hand => muddled.has(hand))
+
+  @hear_brooding()
+  expect @next() == @board()
+}
+
+// It dwells on the words that it feels most strongly about, if that's by two or more.
+fn Referee.hear_brooding(edit self) {
+  answers = @held.values()
+  strongest = answers.map(answer => (answer.fondness - answer.grudges).abs()).max() else 0
+  if strongest < 2 { return }
+
+  (manner, balance) = if @is_next("fondly") {
+    ("fondly", strongest)
+  } else {
+    ("muttering", -strongest)
+  }
+
+  speech = @speech(manner)
+  expect answers.any(answer => {
+    answer.fondness - answer.grudges == balance and speech.contains(answer.quoted())
+  })
+}
+
+fn Referee.fondness(self) -> Int { @held.values().sum(answer => answer.fondness) }
+
+fn Referee.grudges(self) -> Int { @held.values().sum(answer => answer.grudges) }
+
+fn marks(mark: Str, count: Size) -> Text {
+  if count == 0 { "." } else { mark.repeat(count) }
+}
+
+fn Referee.board(self) -> Text {
+  var board = "| Hand Fondness Grudges Really Holding"
+  for hand in ring {
+    answer = @holding(hand)
+    board += " | {label(hand)} {marks("+", answer.fondness)} {marks("x", answer.grudges)}"
+    board += " {board_label(answer.kind)} {answer.saying.words}"
+  }
+
+  board += " | Fondness {@fondness()}, grudges {@grudges()}."
+  if not @is_over() {
+    board += " Spins ahead: {@spins_ahead.map(spin => "{spin}").join(", ")}."
+  }
+
+  board
+}
+
+// Walks on to the end, checks that the game prints the ending that was earned, and returns that.
+pub fn Referee.finish(edit self) -> Ending {
+  while not @is_over() { @walk_on() }
+
+  ending: Ending = if @holding(:home).kind != :far {
+    :stays
+  } else if @fondness() > @grudges() {
+    :leaves_happily
+  } else {
+    :leaves_in_a_huff
+  }
+
+  @hear_last_words(ending)
+  while @unread.size > 2 { _epilogue = @next() }
+  expect @next().starts_with(verdict(ending))
+  expect @next() == "(To walk this route again, start with --parade {@parade}.)"
+  expect @game.wait_for_exit(1s) == 0
+  expect @game.stdout().size == @bytes_read and @game.stderr() == ""
+  ending
+}
+
+table verdict(ending: Ending) -> Str {
+  :leaves_happily   => "YOU WIN. The ogre left happily."
+  :leaves_in_a_huff => "NEARLY. The ogre left in a huff."
+  :stays            => "NOT THIS YEAR. The ogre stayed."
+}
+
+fn Referee.hear_last_words(edit self, ending: Ending) {
+  name = phrase_of(@holding(:name).saying.words).as_name()
+  fear = phrase_of(@holding(:fear).saying.words).echo()
+  supper = phrase_of(@holding(:supper).saying.words).echo()
+  home = phrase_of(@holding(:home).saying.words).echo()
+  (manner, parts) = match ending {
+    :leaves_happily =>
+      ("beaming", ["way to {home}", "{supper} on the stove", "dear {name}", "out for {fear}"])
+    :leaves_in_a_huff =>
+      ("nose in the air", ["home to {home}", "{name}, where", "take {supper}", "keep {fear}"])
+    :stays =>
+      ("settling in", ["home is {home}", "cooked {supper}", ", {name}.", "under me for {fear}"])
+  }
+
+  speech = @speech(manner)
+  for part in parts { expect speech.contains(part) }
+}
