@@ -1,8 +1,11 @@
 // These tests run the real main on a simulated machine.
+import random
 import server/scenarios { run_command }
 import ./hands { Hand }
-import ./referee { Referee, Saying }
+import ./memory { Kind }
+import ./referee { Detour, Referee, Saying }
 import ./route { Route }
+import ./walk { Ending }
 
 const honest_answers = "Susan\nfried bananas\ngeese\nmy house\n"
 
@@ -32,6 +35,20 @@ test "it asks the four questions in the spec's order" with scenarios {
   expect has_in_order(play(honest_answers), [
     "What is your name?", "Susan", "for supper?", "ried bananas", "afraid of?", "eese",
     "where do I live?", "your house",
+  ])
+}
+
+test "an unknown name, supper and fear are taken for what was asked, with no questions"
+    with scenarios {
+  printed = play("Zork\nQuux\nPlugh\nmy house\n\n")
+  expect not printed.contains("(Say someone, food")
+  expect has_in_order(printed, ["someone Zork |", "a fright Plugh |", "food Quux |"])
+}
+
+test "a name is always someone, but a known supper or fear is what it is" with scenarios {
+  printed = play("Mars\nSusan\nrice\ngeese\n\n")
+  expect has_in_order(printed, [
+    "fright geese |", "someone Mars |", "food rice |", "someone Susan |",
   ])
 }
 
@@ -151,10 +168,8 @@ expect parades.size == 183
 
 fn referee_at_first_crossroads(parade: Int) -> Referee {
   var referee = Referee(parade)
-  referee.introduce(:name, :susan)
-  referee.introduce(:supper, :bananas)
-  referee.introduce(:fear, :geese)
-  referee.introduce(:home, :house)
+  expect referee.introduce(:name, :susan) and referee.introduce(:supper, :bananas)
+  expect referee.introduce(:fear, :geese) and referee.introduce(:home, :house)
   referee.set_off()
   referee
 }
@@ -183,6 +198,75 @@ test "on every route, a careful talker who trusts the announcement wins" with sc
     var referee = referee_at_first_crossroads(parade)
     recipe = [(Hand.fear, Saying.wasps), (:supper, :taxes), (:name, :thunder), (:home, :moon)]
     for (goal, saying) in recipe { referee.correct(referee.bound_for(goal), saying) }
+    expect referee.finish() == :leaves_happily
+  })
+}
+
+fn pick<T: Copy>(edit rng: random.Rng, choices: [T]) -> T { choices[rng.below(choices.size)] }
+
+// What to say if the ogre asks what the words are. None takes them back.
+const explanations: List<Kind?> = [:someone, :food, :fright, :near, :far, none]
+
+fn answer_at_random(edit referee: Referee, edit rng: random.Rng, sayings: [Saying]) {
+  for hand in [Hand.name, :supper, :fear, :home] {
+    while not referee.introduce(hand, pick(edit rng, sayings), pick(edit rng, explanations)) {}
+  }
+
+  referee.set_off()
+}
+
+// There are few sayings, so this often repeats words that the ogre is holding or has put down.
+fn play_at_random(parade: Int, seed: Int) -> Ending {
+  var referee = Referee(parade), rng = random.new(seed)
+  answer_at_random(edit referee, edit rng, Saying.all)
+  while not referee.is_over() {
+    hand = pick(edit rng, Hand.all)
+    match rng.below(6) {
+      0 => referee.walk_on()
+      1 => referee.take_detour(pick<Detour>(edit rng, [
+        :small_talk,
+        :help,
+        :hint,
+        :no_answer(hand),
+      ]))
+      2 => referee.correct(referee.bound_for(:home), pick(edit rng, Saying.all), told: :far)
+      else => referee.correct(hand, pick(edit rng, Saying.all), pick(edit rng, explanations))
+    }
+  }
+
+  referee.finish()
+}
+
+test "on every route, the rules hold for a player who says anything" with scenarios {
+  parade = each(parades)
+  scenarios.run(main, autostart: false, () => { _ = play_at_random(parade, seed: parade) })
+}
+
+test "the rules hold in any game" (parade: u32, seed: Int) with scenarios {
+  scenarios.run(main, autostart: false, () => { _ = play_at_random(parade, seed) })
+}
+
+test "random play reaches all three endings" with scenarios {
+  scenarios.run(main, autostart: false, () => {
+    var endings = Set<Ending>()
+    for seed in 0..40 { endings.add(play_at_random(parade: seed, seed)) }
+    expect endings.size == 3
+  })
+}
+
+test "on every route, doing as the printed hints say wins after any answers" with scenarios {
+  parade = each(parades)
+  scenarios.run(main, autostart: false, () => {
+    var referee = Referee(parade), rng = random.new(parade)
+    answer_at_random(edit referee, edit rng, Saying.all.filter(saying => saying.kind is not none))
+    for unknown in [Saying.zork, :quux, :plugh, :xyzzy] {
+      if referee.ask_for_hint() is some((hand, kind)) {
+        referee.correct(hand, unknown, told: kind)
+      } else {
+        referee.walk_on()
+      }
+    }
+
     expect referee.finish() == :leaves_happily
   })
 }

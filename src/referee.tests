@@ -55,7 +55,14 @@ pub table Saying | words: Str      | kind: Kind? {
   thunder        | "thunder"       | :fright
   house          | "my house"      | :near
   moon           | "the Moon"      | :far
+  zork           | "Zork"          | none
+  quux           | "a Quux"        | none
+  plugh          | "plugh"         | none
+  xyzzy          | "your XYZZY"    | none
 }
+
+// Lines that mustn't cost the player anything.
+pub type Detour = small_talk | help | hint | no_answer(Hand)
 
 data Answer { saying: Saying, kind: Kind, fondness: Size = 0, grudges: Size = 0 }
 
@@ -67,6 +74,7 @@ pub type Referee {
   bytes_read: Size = 0,
   unread: Deque<Text> = Deque(),  // paragraphs, each made into one line
   held: Map<Hand, Answer> = Map(),
+  put_down: Map<Saying, Answer> = Map(),
   spins_ahead: List<Int> = [],
 }
 
@@ -123,11 +131,40 @@ fn Referee.answer_question(edit self, hand: Hand, line: Str) {
   @reply("OGRE (opening its {label(hand)} hand): {question(hand)}", line)
 }
 
-// Gives an answer to one of the four opening questions.
-pub fn Referee.introduce(edit self, hand: Hand, saying: Saying) {
+pub fn Referee.is_holding(self, saying: Saying) -> Bool {
+  @held.values().any(answer => answer.saying == saying)
+}
+
+fn Referee.hear_refusal(edit self, words: Str) {
+  expect @speech("suspicious").starts_with("I'm already holding \"{words}\".")
+}
+
+// Returns what the ogre takes new words for. If it has to ask, it's `told`, or they're taken back.
+fn Referee.identify(edit self, saying: Saying, told: Kind?) -> Kind? {
+  if saying.kind is some(known) { return known }
+
+  expect @speech("bluffing").starts_with("Ah yes, \"{saying.words}\".")
+  @reply("(Say someone, food, fright, near or far.", told?.name else "")
+  told
+}
+
+// Answers one of the four opening questions. Returns false if it has to be asked again.
+pub fn Referee.introduce(edit self, hand: Hand, saying: Saying, told: Kind? = none) -> Bool {
   @answer_question(hand, saying.words)
-  kind = if hand == :name { Kind.someone } else { saying.kind else panic("it's known") }
+  if @is_holding(saying) {
+    @hear_refusal(saying.words)
+    return false
+  }
+
+  kind: Kind = match hand {
+    :name => :someone
+    :supper => saying.kind else :food
+    :fear => saying.kind else :fright
+    :home => @identify(saying, told) else return false
+  }
+
   @land(hand, Answer { saying, kind })
+  true
 }
 
 // Notes the spins that are announced, and goes through the first crossroads.
@@ -152,13 +189,65 @@ pub fn Referee.walk_on(edit self) {
   @watch_spin()
 }
 
-pub fn Referee.correct(edit self, hand: Hand, saying: Saying) {
-  @move("{hand.name} {saying.words}")
+// Tries a correction. If the ogre takes it, the next spin has to follow at once.
+pub fn Referee.correct(edit self, hand: Hand, saying: Saying, told: Kind? = none) {
+  if @is_holding(saying) {
+    @move("{hand.name} {saying.words.upper_ascii()}")
+    @hear_refusal(saying.words.upper_ascii())
+    return
+  }
+
+  answer = if @put_down.swap_remove(saying) is some(remembered) {
+    @move("{hand.name} ({saying.words.upper_ascii()})")
+    expect @speech("remembering").starts_with("{remembered.quoted()} again?")
+    remembered
+  } else {
+    @move("{hand.name} {saying.words}")
+    Answer { saying, kind: @identify(saying, told) else return }
+  }
+
+  replaced = @holding(hand)
   protest = @speech("indignant")
-  expect protest.contains(@holding(hand).quoted())
+  expect protest.contains(replaced.quoted())
   expect questions_recalled_in(protest).all(recalled => recalled == hand)
-  @land(hand, Answer { saying, kind: saying.kind else panic("it's known") })
+  @put_down[replaced.saying] = replaced
+  @land(hand, answer)
   @watch_spin()
+}
+
+pub fn Referee.take_detour(edit self, detour: Detour) {
+  match detour {
+    :small_talk => {
+      @move("nice tusks")
+      name = phrase_of(@holding(:name).saying.words).as_name()
+      expect @speech("cupping an ear").contains(", {name}")
+    }
+    :help => {
+      @move("help")
+      for start in ["TO WIN", "EACH SPIN", "BETWEEN SPINS", "FEELINGS", "| If it finds"] {
+        expect @next().starts_with(start)
+      }
+    }
+    :hint => _ = @ask_for_hint()
+    :no_answer(hand) => {
+      @move(hand.name)
+      @answer_question(hand, "")
+    }
+  }
+}
+
+// Returns the correction that Kadek suggests, if any.
+pub fn Referee.ask_for_hint(edit self) -> (Hand, Kind)? {
+  @move("hint")
+  hint = @next()
+  expect hint.starts_with("Kadek counts on his fingers")
+  if hint.contains("Just walk on") { return none }
+
+  hand = ring.first_where(each => hint.contains("in his {label(each)} hand"))
+  kind = Kind.all.first_where(
+    each => hint.contains(if each == :someone { "somebody" } else { each.name })
+  )
+  (hand else panic("it names no hand"), kind else panic("it names no sort of thing"))
 }
 
 fn Referee.watch_spin(edit self) {
