@@ -18,6 +18,21 @@ import ./walk { Walk }
 type PlayerLeft {}
 
 pub fn play(seed: Int) {
+  // There's one walk, so the route and the feelings can't be lost by starting another.
+  claim Walk.new.calls.size <= 1
+
+  // The story ends as the walk did after its last spin.
+  claim before story.last_words(ending, ogre) {
+    last Walk.cross(spun) returned _
+      and spun.is_over()
+      and ending == spun.ending()
+      and identical(ogre, spun.ogre)
+  }
+
+  claim before story.epilogue(ending) {
+    last Walk.cross(spun) returned _ and spun.is_over() and ending == spun.ending()
+  }
+
   var voice = Voice(seed)
   {
     narrate(story.opening)
@@ -39,6 +54,15 @@ pub fn play(seed: Int) {
 }
 
 fn interview(edit voice: Voice) -> Ogre {
+  // Each hand starts with the answer to its own question.
+  claim if succeeds {
+    every hand: Hand {
+      any first_answer(asked, _) returned answer {
+        asked == hand and result.holding(hand) == answer.landed_in(hand)
+      }
+    }
+  }
+
   speak(story.greeting())
   var answers = List<Memory>()
   for hand in [Hand.name, :supper, :fear, :home] {
@@ -53,6 +77,14 @@ fn interview(edit voice: Voice) -> Ogre {
 
 // Asks a hand's question until there's an answer that differs from the earlier ones.
 fn first_answer(hand: Hand, earlier: [Memory]) -> Memory {
+  claim if succeeds {
+    earlier.all(answer => answer.phrase.key != result.phrase.key)
+  }
+
+  claim if succeeds {
+    last ask_about(asked) returned some(phrase) and asked == hand and result.phrase == phrase
+  }
+
   loop {
     phrase = ask_about(hand) else continue
     if earlier.any(answer => answer.phrase.key == phrase.key) {
@@ -75,6 +107,26 @@ fn first_answer(hand: Hand, earlier: [Memory]) -> Memory {
 fn cross(edit walk: Walk, edit voice: Voice) {
   proved require not walk.is_over()
 
+  // The bearers call out the very spin that moves the answers.
+  claim before story.arrival(crossroads, spin) {
+    Int(crossroads) == (old walk).passed and spin == (old walk).spins_ahead()[0]
+  }
+
+  spec announced = (old walk).spins_ahead()[0]
+  claim walk.route == old walk.route and walk.passed == old walk.passed + 1
+  claim walk.may_correct == not walk.is_over()
+  claim every hand: Hand {
+    walk.ogre.holding(hand.after(announced))
+      == (old walk).ogre.holding(hand).landed_in(hand.after(announced))
+  }
+
+  // The ogre talks about its hands as the spin left them, and the board shows the same.
+  claim before Voice.take_stock(_, ogre) {
+    last Walk.cross(spun) returned _ and identical(ogre, spun.ogre)
+  }
+
+  claim before screen.board(shown) { last Walk.cross(spun) returned _ and identical(shown, spun) }
+
   narrate(story.arrival(Crossroads.all[walk.passed], walk.route[walk.passed]))
   walk.cross()
   for remark in voice.take_stock(walk.ogre) { speak(remark) }
@@ -85,7 +137,38 @@ fn cross(edit walk: Walk, edit voice: Voice) {
 fn offer_correction(edit walk: Walk, edit voice: Voice) {
   proved require walk.may_correct
 
-  claim walk.passed == old walk.passed
+  claim walk.route == old walk.route and walk.passed == old walk.passed
+
+  // Only walking on or a correction ends the turn, so no other line can cost the player anything.
+  claim if succeeds {
+    last replies.read_move returned :walk_on or not walk.may_correct
+  }
+
+  claim if walk.may_correct { identical(walk, old walk) }
+
+  // A correction goes into the hand that the player named, and no other hand changes.
+  claim if not walk.may_correct {
+    last replies.read_move returned :correct(named, _)
+      and last understand returned some(said)
+      and walk.ogre.holding(named)
+        == ((old walk).ogre.recall(said.phrase.key) else said).landed_in(named)
+      and every other: Hand {
+        other == named or walk.ogre.holding(other) == (old walk).ogre.holding(other)
+      }
+  }
+
+  // The ogre protests about what that hand held, and then reacts to what it holds now.
+  claim before Voice.protest(_, hand, memory) {
+    last replies.read_move returned :correct(named, _)
+      and hand == named
+      and memory == (old walk).ogre.holding(hand)
+  }
+
+  claim before Voice.react(_, hand, memory) {
+    last Walk.correct(corrected, named, _) returned _
+      and hand == named
+      and memory == corrected.ogre.holding(hand)
+  }
 
   loop {
     match replies.read_move(ask(story.move_prompt)) {
@@ -107,6 +190,7 @@ fn offer_correction(edit walk: Walk, edit voice: Voice) {
 // Returns none if the ogre is already holding the words, or the player takes them back.
 fn understand(ogre: Ogre, phrase: Phrase) -> Memory? {
   claim if succeeds and result is some(said) { ogre.hand_with(said.phrase.key) is none }
+  claim if succeeds and result is some(said) { said.phrase.key == phrase.key }
 
   if ogre.hand_with(phrase.key) is not none {
     speak(story.already_holding(phrase))
