@@ -70,6 +70,52 @@ test "quitting, or the end of the input, gets a goodbye" with scenarios {
   expect printed.ends_with("whoever you were!") and not printed.contains("afraid of?")
 }
 
+// What to type to reach each sort of prompt.
+const ways_to_a_prompt: List<Text> = [
+  "",
+  "Susan\nrice\ngeese\nZork\n",
+  honest_answers,
+  "{honest_answers}\n",
+  "{honest_answers}\nname\n",
+  "{honest_answers}\nname Zork\n",
+]
+
+test "every way of quitting works at every prompt" with scenarios {
+  typed = each(ways_to_a_prompt)
+  command = each("quit", "exit", "bye", "Goodbye!")
+  printed = play("{typed}{command}\nfar\n\n\n")
+  expect printed == play(typed) and printed.ends_with("whoever you were!")
+}
+
+test "help works at every prompt, and the game goes on as it would have" with scenarios {
+  typed = each(ways_to_a_prompt)
+  rest = "far\n" + honest_answers + "\n".repeat(6)
+  (before, some(after)) = play("{typed}{each("help", "Rules?")}\n{rest}").cut_text("TO WIN")
+    else panic("no help was given")
+
+  // After the help, it repeats the prompt.
+  (_, some(resumed)) = after.cut_text("a sulk a grudge (x). ") else panic("no moods were shown")
+  unhelped = play("{typed}{rest}")
+  expect unhelped.starts_with(before) and unhelped.ends_with(resumed)
+  expect before.size + resumed.size > unhelped.size
+}
+
+test "the number that a random parade ends with replays it" (_run: u8) with scenarios {
+  scenarios.run(main, autostart: false, () => {
+    input = honest_answers + "\n".repeat(5)
+    first = run_command("", input: input)
+    (_, some(parade)) = first.stdout.cut_text("start with ") else panic("no number was given")
+    expect run_command(parade.trim().trim_suffix(".)"), input: input) == first
+  })
+}
+
+test "a parade that isn't a number is refused before the game starts" with scenarios {
+  scenarios.run(main, autostart: false, () => {
+    result = run_command(each("--parade x", "--parade -1"))
+    expect result.exit_code == 2 and result.stdout == "" and result.stderr.contains("--parade")
+  })
+}
+
 test "the spins that are announced are the ones that happen" with scenarios {
   expect has_in_order(play(honest_answers + "\n".repeat(5)), [
     "this many hands: 1, 1, 2, 3, 2.",
