@@ -45,6 +45,31 @@ test "after careless play, the hints are honest and still get it to leave" (
   expect follow_hints(walk) != :stays
 }
 
+// Tries every correction with new words on the real walk, which the search only imitates.
+fn can_win(walk: Walk) -> Bool {
+  if walk.is_over() { return walk.ending() == :leaves_happily }
+
+  can_win(after_move(walk, none))
+    or Hand.all.any(hand => Kind.all.any(kind => can_win(after_move(walk, (hand, kind)))))
+}
+
+fn after_move(take walk: Walk, correction: (Hand, Kind)?) -> Walk {
+  if correction is some((hand, kind)) { walk.correct(hand, said("move {walk.passed}", kind)) }
+  walk.cross()
+  walk
+}
+
+test "a hint gives up on a happy ending only when no new words can reach one" (
+  route: Route,
+  careless: [(Hand, Kind)?; 3],
+) {
+  var walk = after_move(at_first_crossroads(route), careless[0])
+  for correction in careless[1..] {
+    walk = after_move(walk, correction)
+    expect (find(walk).ending == :leaves_happily) == can_win(walk)
+  }
+}
+
 test "it leaves a winning walk alone" {
   var walk = at_first_crossroads([2, 1, 3, 2, 1])
   walk.cross()
