@@ -109,6 +109,13 @@ test "the number that a random parade ends with replays it" (_run: u8) with scen
   })
 }
 
+test "without a number, games don't all take the same parade" with scenarios {
+  scenarios.run(main, autostart: false, () => {
+    games = List.filled_by(5, _ => run_command("", input: honest_answers).stdout)
+    expect Set.of(games).size > 1
+  })
+}
+
 test "a parade that isn't a number is refused before the game starts" with scenarios {
   scenarios.run(main, autostart: false, () => {
     result = run_command(each("--parade x", "--parade -1"))
@@ -210,7 +217,13 @@ fn first_parade_on_each_route() -> List<Int> {
 
 const parades: List<Int> = first_parade_on_each_route()
 
-expect parades.size == 183
+// Without this, the tests below could be walking the same few routes again and again.
+test "these parades announce all 183 routes" with scenarios {
+  scenarios.run(main, autostart: false, () => {
+    announced = parades.map(parade => referee_at_first_crossroads(parade).announced)
+    expect Set.of(announced).size == 183
+  })
+}
 
 fn referee_at_first_crossroads(parade: Int) -> Referee {
   var referee = Referee(parade)

@@ -75,6 +75,7 @@ pub type Referee {
   unread: Deque<Text> = Deque(),  // paragraphs, each made into one line
   held: Map<Hand, Answer> = Map(),
   put_down: Map<Saying, Answer> = Map(),
+  pub readonly announced: List<Int> = [],
   spins_ahead: List<Int> = [],
 }
 
@@ -169,9 +170,10 @@ pub fn Referee.introduce(edit self, hand: Hand, saying: Saying, told: Kind? = no
 
 // Notes the spins that are announced, and goes through the first crossroads.
 pub fn Referee.set_off(edit self) {
-  (_, some(announced)) = @next().cut_text("this many hands: ") else panic("no spins were announced")
-  @spins_ahead = announced.trim_suffix(".").split_text(", ").filter_map(spin => spin.to_int())
-  expect @spins_ahead.size == 5 and @spins_ahead.sum() % 4 != 0
+  (_, some(spins)) = @next().cut_text("this many hands: ") else panic("no spins were announced")
+  @announced = spins.trim_suffix(".").split_text(", ").filter_map(spin => spin.to_int())
+  expect @announced.size == 5 and @announced.sum() % 4 != 0
+  @spins_ahead = @announced
   expect @next().starts_with("\"Between spins") and @next().starts_with("| If it finds")
   @reply("(Press Enter to set off.)", "")
   @watch_spin()
