@@ -30,8 +30,35 @@ test "a correction names a hand, and then the new words" {
   expect read_move("fear") == :correct(:fear, none)
 }
 
+test "every way to begin a correction goes to the hand that it's about" {
+  name = ["my name is", "my name's", "call me"]
+  fear = [
+    "your fear is", "you fear", "you should fear", "you are afraid of", "you're afraid of",
+    "be afraid of",
+  ]
+  supper = ["your supper is", "you eat", "you should eat", "you are having", "you're having"]
+  home = ["your home is", "your home is at", "you live in", "you live on", "you live at"]
+  for start in name {
+    expect read_move("{start} Zork") == correction(:name, "Zork")
+  }
+
+  for start in fear {
+    expect read_move("{start} Zork") == correction(:fear, "Zork")
+  }
+
+  for start in supper {
+    expect read_move("{start} Zork") == correction(:supper, "Zork")
+  }
+
+  for start in home {
+    expect read_move("{start} Zork") == correction(:home, "Zork")
+  }
+}
+
 test "an empty line walks on" {
   expect read_move(each("", "  ", "Walk on!", "no")) == :walk_on
+  expect read_move(each("walk", "go", "go on", "next", "pass", "skip", "spin", "ok", "okay"))
+    == :walk_on
 }
 
 test "small talk isn't taken for a move" {

@@ -14,6 +14,22 @@ test "the briefing and the help give the ring that the spins follow" {
   for at in 1..ring.size { expect ring[at] == ring[at - 1].after(1) }
 }
 
+test "the briefing and the help say what it takes to win" {
+  told = briefing("1").replace("\n", " ")
+  expect told.contains("Between spins he'll let you correct one answer.")
+  expect told.contains("If he thinks he lives far away after the last crossroads, he'll go.")
+  expect told.contains("send him off with more fondness than grudges")
+  expect rules.replace("\n", " ").starts_with(
+    "TO WIN, have somewhere far away in the HOME hand after the last crossroads, with more "
+      + "fondness than grudges across the four hands."
+  )
+}
+
+test "an arrival names its crossroads and its spin" {
+  expect arrival(:market, 3).starts_with("=== Crossroads 2 of 5: the night market ===")
+  expect arrival(:market, 3).ends_with("Everything slips along 3 hands.")
+}
+
 test "the help's examples are corrections that the ogre understands" {
   (text, example, hand) = each(
     ("{rules}", "fear the Moon", Hand.fear),
