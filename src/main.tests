@@ -182,6 +182,11 @@ test "a line that the ogre can't use doesn't cost the correction" with scenarios
   expect not printed.contains("Crossroads 3")
 }
 
+test "saying no to the ogre doesn't cost the correction" with scenarios {
+  printed = play_from_first_crossroads("No!\nname Mars\n")
+  expect has_in_order(printed, ["Mars", "Crossroads 2"])
+}
+
 test "naming only a hand gets its question again" with scenarios {
   expect has_in_order(play_from_first_crossroads("home\non Mars\n"), [
     "Crossroads 1",
