@@ -65,6 +65,17 @@ test "small talk isn't taken for a move" {
   expect read_move(each("I'm confused", "homework", "go away", "?", "the Moon")) == :unclear
 }
 
+test "talking back, or starting a correction and breaking off, never ends the turn" {
+  var lines: List<Text> = ["yes", "no", "nope", "never", "wrong", "wait", "what", "I never said so"]
+  for start in interjections.split('|') { lines.push(start) }
+  for hand in Hand.all {
+    for start in openers(hand).split('|') { lines.push(start) }
+  }
+
+  line = each(lines) + each("", "!", ",", "?", "...")
+  expect read_move(each(line, line.upper_ascii())) is :unclear | :correct(_, none)
+}
+
 test "a hint can be asked for" { expect read_move("Hint?") == :hint }
 
 test "a command has to be the whole line" {
