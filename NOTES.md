@@ -32,6 +32,8 @@
 - Answers that differ only in case, outer punctuation or a leading article are the same words. The
   ogre refuses words that it's already holding, and punctuation alone is no answer.
 - Replaced words don't count toward the ending unless they're said again.
+- Besides an empty line, `walk`, `walk on`, `go`, `go on`, `next`, `pass`, `skip`, `spin`, `ok` and
+  `okay` walk on. Any line but a command sets off for the first crossroads.
 - `help`, `rules`, `quit`, `exit`, `bye` and `goodbye` are commands at every prompt, when they're
   the whole line. Quitting, the end of the input and all three endings exit with 0.
 - Hints are free, and plan only with new words. So they can miss a win that needs an old favourite

@@ -11,7 +11,7 @@ pub type Move =
 
 // In these lists, the choices are parted by |, and a longer one comes before any that begins it.
 const interjections = "no|actually|well|um|oh|correct|change"
-const ways_to_walk_on = "walk|walk on|go|go on|next|pass|skip|spin|no|ok|okay"
+const ways_to_walk_on = "walk|walk on|go|go on|next|pass|skip|spin|ok|okay"
 
 // The beginnings of a sentence that say which hand it's about.
 table openers(hand: Hand) -> Str {

@@ -56,7 +56,7 @@ test "every way to begin a correction goes to the hand that it's about" {
 }
 
 test "an empty line walks on" {
-  expect read_move(each("", "  ", "Walk on!", "no")) == :walk_on
+  expect read_move(each("", "  ", "Walk on!")) == :walk_on
   expect read_move(each("walk", "go", "go on", "next", "pass", "skip", "spin", "ok", "okay"))
     == :walk_on
 }
