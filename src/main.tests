@@ -203,6 +203,10 @@ test "words that are said again bring their grudge back" with scenarios {
   ])
 }
 
+test "a zero-width space doesn't shed a grudge" with scenarios {
+  expect play_from_first_crossroads("fear wasps\nname Susan\u{200b}\n").contains("kept the grudge")
+}
+
 test "a hint names the hand that's bound for HOME, and costs nothing" with scenarios {
   expect has_in_order(play_from_first_crossroads("\n\nname rice\nhint\nfear Mars\n"), [
     "smiling. Put somewhere new and far away in his FEAR hand.",
