@@ -30,6 +30,30 @@ test "any words stay the same words in capitals, in punctuation or after an arti
   }
 }
 
+fn invisible_chars() -> List<Char> {
+  var found = List<Char>()
+  for code in 0..=0x10ffff {
+    if Char.of(u32(code)) is some(c) and unicode.is_default_ignorable(c) { found.push(c) }
+  }
+
+  found
+}
+
+test "no invisible character makes new words, or is an answer by itself" {
+  for c in invisible_chars() {
+    for typed in ["{c}the Moon", "the Mo{c}on", "the {c} Moon", "the Moon!{c}"] {
+      expect phrase(typed).key == "moon"
+    }
+
+    expect Phrase.of(split_words("{c}")) is none
+  }
+}
+
+test "words are said back with the joiners that shape them" {
+  typed = each("👩\u{200d}🚀", "❤\u{fe0f}", "خانه\u{200c}ها")
+  expect phrase(typed).words == typed
+}
+
 test "different words stay different" {
   lines = [
     "well", "we'll", "ice cream", "ice", "cream", "🍌", "🍎", "C", "C++", "Bob the cat", "Bob cat",
