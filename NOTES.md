@@ -29,8 +29,9 @@
   ogre guesses only if it knows every word that matters. Otherwise it asks, and believes the reply.
 - In the opening questions, a name is always someone, and an unknown supper or fear is taken to be
   food or a fright without asking.
-- Answers that differ only in case, outer punctuation or a leading article are the same words. The
-  ogre refuses words that it's already holding, and punctuation alone is no answer.
+- Answers that differ only in case, outer punctuation, invisible characters or a leading article are
+  the same words. The ogre refuses words that it's already holding, and punctuation alone is no
+  answer.
 - Replaced words don't count toward the ending unless they're said again.
 - Besides an empty line, `walk`, `walk on`, `go`, `go on`, `next`, `pass`, `skip`, `spin`, `ok` and
   `okay` walk on. Any line but a command sets off for the first crossroads.

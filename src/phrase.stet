@@ -11,12 +11,20 @@ const articles: List<Text> = ["a", "an", "the", "some"]
 
 // Splits a typed line into words that are safe to print.
 pub fn split_words(line: Str) -> List<Text> {
-  unicode.words(line).map(word => printf.replace_control_chars(word))
+  // Pasted text often has direction marks, which would become visible if they were replaced.
+  unmarked = without_chars(line, c => c.is_unsafe_to_print() and unicode.is_default_ignorable(c))
+  unicode.words(unmarked).map(word => printf.replace_control_chars(word))
 }
 
 // Returns a word in lower case, without the marks that part or end a sentence.
 pub fn bare(word: Str) -> Text {
-  unicode.name_key(unicode.trim_where(word, is_padding)).replace("’", "'")
+  unicode.name_key(unicode.trim_where(visible(word), is_padding)).replace("’", "'")
+}
+
+fn visible(text: Str) -> Text { without_chars(text, unicode.is_default_ignorable) }
+
+fn without_chars(text: Str, is_unwanted: fn(Char) -> Bool) -> Text {
+  unicode.split_where(text, is_unwanted).join("")
 }
 
 fn is_padding(c: Char) -> Bool {
@@ -30,7 +38,7 @@ fn is_punctuation(c: Char) -> Bool { is_padding(c) or unicode.category(c).label.
 pub fn Phrase.of(typed: [Text]) -> Phrase? {
   joined = typed.join(" ")
   words = unicode.trim_where(joined, is_padding)
-  parts = unicode.words(words)
+  parts = unicode.words(visible(words))
     .map(word => bare(unicode.trim_where(word, is_punctuation)))
     .filter(part => not part.is_empty())
   if parts.is_empty() { return none }
