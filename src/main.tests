@@ -207,6 +207,10 @@ test "a zero-width space doesn't shed a grudge" with scenarios {
   expect play_from_first_crossroads("fear wasps\nname Susan\u{200b}\n").contains("kept the grudge")
 }
 
+test "backticks don't get the same words into a second hand" with scenarios {
+  expect play_from_first_crossroads("name `Susan`\n").contains("already holding")
+}
+
 test "a hint names the hand that's bound for HOME, and costs nothing" with scenarios {
   expect has_in_order(play_from_first_crossroads("\n\nname rice\nhint\nfear Mars\n"), [
     "smiling. Put somewhere new and far away in his FEAR hand.",
