@@ -23,6 +23,13 @@ test "no sort of outer punctuation makes new words" {
   expect phrase(each("the 'Moon'", "the \" Moon", "(the Moon)", "a The Moon")).key == "moon"
 }
 
+test "of all the marks on a keyboard, only + and $ make new words" {
+  mark = Char(u8(each(0x21..=0x7e)))
+  is_part_of_word = unicode.is_letter(mark) or mark.is_digit() or mark is '+' | '$'
+  typed = each("{mark}Susan", "Susan{mark}", "{mark} Susan {mark}")
+  expect (phrase(typed).key != "susan") == is_part_of_word
+}
+
 test "any words stay the same words in capitals, in punctuation or after an article" (line: Text) {
   plain = Phrase.of(split_words(line)) else return
   for dressed in [line.upper_ascii(), "({line})", "- '{line}'…", "The {line}", "some {line}?"] {
