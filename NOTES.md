@@ -31,7 +31,7 @@
   food or a fright without asking.
 - Answers that differ only in case, outer punctuation, invisible characters or a leading article are
   the same words. The ogre refuses words that it's already holding, and punctuation alone is no
-  answer.
+  answer. `+`, `$` and emoji aren't punctuation, so C++ isn't C.
 - Replaced words don't count toward the ending unless they're said again.
 - Besides an empty line, `walk`, `walk on`, `go`, `go on`, `next`, `pass`, `skip`, `spin`, `ok` and
   `okay` walk on. Any line but a command sets off for the first crossroads.

@@ -32,7 +32,11 @@ fn is_padding(c: Char) -> Bool {
 }
 
 // This is wider than the padding. Brackets and apostrophes are quoted back, but make no new words.
-fn is_punctuation(c: Char) -> Bool { is_padding(c) or unicode.category(c).label.starts_with("P") }
+fn is_punctuation(c: Char) -> Bool {
+  is_padding(c)
+    or unicode.category(c).label.starts_with("P")
+    or c is '`' | '´' | '<' | '>' | '~' | '^' | '|'  // Unicode calls these symbols.
+}
 
 // Returns none if the words are nothing but punctuation.
 pub fn Phrase.of(typed: [Text]) -> Phrase? {
