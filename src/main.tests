@@ -52,6 +52,10 @@ test "a name is always someone, but a known supper or fear is what it is" with s
   ])
 }
 
+test "a nickname keeps both of its quotation marks" with scenarios {
+  expect play("Dwayne \"The Rock\"\n").contains("Dwayne \"The Rock\"")
+}
+
 test "an empty or repeated answer is asked for again" with scenarios {
   printed = play("\nSusan\nSUSAN\nrice\n")
   expect printed.count("What is your name?") == 2 and printed.count("for supper?") == 2
