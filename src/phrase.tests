@@ -6,6 +6,17 @@ test "the words are kept as typed, without the space and punctuation around them
   expect phrase("🍌").words == "🍌"
 }
 
+test "marks around any part of an answer are said back in pairs" {
+  (open, close) = each(("\"", "\""), ("“", "”"), ("„", "“"), ("'", "'"), ("«", "»"), ("(", ")"))
+  var words = List<Text>()
+  for word in ["fish", "and", "chips"] {
+    words.push(each(word, "{open}{word}{close}", "{open}{word}!{close}"))
+  }
+
+  typed = words.join(" ")
+  expect phrase(typed + each("", ".")).words == typed
+}
+
 test "punctuation alone is no answer" {
   expect Phrase.of(split_words(each("", "   ", "?", "... !", "-", "…", ":)"))) is none
 }
