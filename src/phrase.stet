@@ -28,7 +28,16 @@ fn without_chars(text: Str, is_unwanted: fn(Char) -> Bool) -> Text {
 }
 
 fn is_padding(c: Char) -> Bool {
-  c is ' ' | '.' | ',' | '!' | '?' | ';' | ':' | '=' | '"' | '“' | '”'
+  c is ' ' | '.' | ',' | '!' | '?' | ';' | ':' | '=' or is_double_quote(c)
+}
+
+fn is_double_quote(c: Char) -> Bool { c is '"' | '“' | '”' | '„' }
+
+// A quotation mark at either end stays if there's one inside that may be its partner.
+fn unpadded(text: Str) -> Str {
+  inside = unicode.trim_where(text, is_padding)
+  if not inside.char_list().any(is_double_quote) { return inside }
+  unicode.trim_where(text, c => is_padding(c) and not is_double_quote(c))
 }
 
 // This is wider than the padding. Brackets and apostrophes are quoted back, but make no new words.
@@ -41,7 +50,7 @@ fn is_punctuation(c: Char) -> Bool {
 // Returns none if the words are nothing but punctuation.
 pub fn Phrase.of(typed: [Text]) -> Phrase? {
   joined = typed.join(" ")
-  words = unicode.trim_where(joined, is_padding)
+  words = unpadded(joined)
   parts = unicode.words(visible(words))
     .map(word => bare(unicode.trim_where(word, is_punctuation)))
     .filter(part => not part.is_empty())
