@@ -215,6 +215,15 @@ test "backticks don't get the same words into a second hand" with scenarios {
   expect play_from_first_crossroads("name `Susan`\n").contains("already holding")
 }
 
+test "a fear of geese is the geese that it's already holding" with scenarios {
+  expect play_from_first_crossroads("fear of geese\n").contains("already holding \"geese\"")
+}
+
+test "a fear may be given in the question's own words" with scenarios {
+  printed = play("Susan\nrice\nYou should be afraid of geese\nmy house\n\n")
+  expect printed.contains("a fright geese |")
+}
+
 test "a hint names the hand that's bound for HOME, and costs nothing" with scenarios {
   expect has_in_order(play_from_first_crossroads("\n\nname rice\nhint\nfear Mars\n"), [
     "smiling. Put somewhere new and far away in his FEAR hand.",
