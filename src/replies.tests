@@ -55,6 +55,40 @@ test "every way to begin a correction goes to the hand that it's about" {
   }
 }
 
+// Each of the ogre's questions, turned round into a reply. These don't come from the game's lists.
+table full_replies(hand: Hand) -> Str {
+  :name   => "My name is _|I am _|It's _"
+  :supper => "You are having _ for supper|You're having _ for supper|_ for supper|It's _"
+  :fear   => "You should be afraid of _|Be afraid of _|Afraid of _|Of _"
+  :home   => "You live in _|You live on _|At _"
+}
+
+// Some begin or end like the sentence around them.
+const awkward_answers: List<Text> = [
+  "Zork", "To Lam", "to be alone", "tea for two", "a late supper",
+]
+
+test "a reply in the question's own words gives just the answer" {
+  hand = each(Hand.all)
+  words = each(awkward_answers)
+  for reply in full_replies(hand).split('|') {
+    expect answer(hand, reply.replace("_", words) + ".") == words
+  }
+}
+
+test "whatever joins a hand to its new words, the correction has just those words" {
+  hand = each(Hand.all)
+  words = each(awkward_answers)
+  start = each("_ ", "_: ", "_:", "_ = ", "_ - ", "_ — ", "_ -> ", "change _ to ", "correct _ to ")
+  link = match hand {
+    :fear => each("", "of ")
+    :home => each("", "on ")
+    else => ""
+  }
+
+  expect read_move(start.replace("_", hand.name) + link + words) == correction(hand, words)
+}
+
 test "an empty line walks on" {
   expect read_move(each("", "  ", "Walk on!")) == :walk_on
   expect read_move(each("walk", "go", "go on", "next", "pass", "skip", "spin", "ok", "okay"))
