@@ -10,22 +10,27 @@ pub type Move =
   | unclear
 
 // In these lists, the choices are parted by |, and a longer one comes before any that begins it.
-const interjections = "no|actually|well|um|oh|correct|change"
+const ways_to_change = "correct|change"
+const interjections = "no|actually|well|um|oh|{ways_to_change}"
 const ways_to_walk_on = "walk|walk on|go|go on|next|pass|skip|spin|ok|okay"
+
+const fear_openers = "your fear|you fear|you should fear|you are afraid of|you're afraid of|"
+  + "you should be afraid of|be afraid of|afraid of"
 
 // The beginnings of a sentence that say which hand it's about.
 table openers(hand: Hand) -> Str {
   :name   => "my name|my name's|call me"
-  :fear   => "your fear|you fear|you should fear|you are afraid of|you're afraid of|be afraid of"
+  :fear   => fear_openers
   :supper => "your supper|you eat|you should eat|you are having|you're having"
   :home   => "your home|you live"
 }
 
 // What may come between those and the answer itself.
 table links(hand: Hand) -> Str {
-  :name            => "is|it is|it's|i am|i'm"
-  :fear or :supper => "is|it is|it's"
-  :home            => "is in|is on|is at|is|it is|it's|in|on|at"
+  :name   => "is|it is|it's|i am|i'm"
+  :fear   => "is of|is|it is|it's|of"
+  :supper => "is|it is|it's"
+  :home   => "is in|is on|is at|is|it is|it's|in|on|at"
 }
 
 // Returns how many of the words are taken up by the first of the choices that they begin with.
@@ -49,8 +54,14 @@ pub fn is_command(line: Str, command: Str) -> Bool { is_one_of(split_words(line)
 
 // Picks out the answer to a hand's question, such as "the Moon" from "You live on the Moon."
 pub fn read_answer(hand: Hand, line: Str) -> Phrase? {
-  words = split_words(line)
-  Phrase.of(without(without(words, openers(hand)), links(hand)))
+  answer_in(hand, without(split_words(line), openers(hand)))
+}
+
+// Picks the answer out of what follows a hand's name or one of its openers.
+fn answer_in(hand: Hand, words: [Text]) -> Phrase? {
+  answer = without(words, links(hand))
+  has_tail = hand == :supper and is_one_of(answer.last_items(2), "for supper")
+  Phrase.of(if has_tail { answer[..answer.size - 2] } else { answer })
 }
 
 pub fn read_move(line: Str) -> Move {
@@ -59,12 +70,19 @@ pub fn read_move(line: Str) -> Move {
   if is_one_of(words, "hint") { return :hint }
 
   sentence = without(words, interjections)
+  is_change = match_length(words, ways_to_change) is not none
   for hand in Hand.all {
     length = match_length(sentence, "{hand.name}|{openers(hand)}") else continue
-    return :correct(hand, Phrase.of(without(sentence[length..], "to|{links(hand)}")))
+    return :correct(hand, answer_in(hand, without_joiner(sentence[length..], is_change)))
   }
 
   :unclear
+}
+
+// Drops the sign in "home = Mars" or the "to" in "change home to Mars", but not in "name To Lam".
+fn without_joiner(words: [Text], is_change: Bool) -> [Text] {
+  if words is ["=" | ":" | "-" | "–" | "—" | "->", ..] { return words[1..] }
+  if is_change { without(words, "to") } else { words }
 }
 
 // Turns "home:Mars" into "home Mars", and leaves any other colon alone.
