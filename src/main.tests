@@ -162,6 +162,15 @@ test "a far home in the right hand at the last moment wins" with scenarios {
   ])
 }
 
+test "a far place that's named like a food or a fright can be its home" with scenarios {
+  place = each("the Big Apple", "Bath")
+  expect play_from_first_crossroads("\n\nname rice\nfear {place}\nfar\n").contains("YOU WIN")
+}
+
+test "fried goose for supper is food" with scenarios {
+  expect play("Susan\nfried goose\nwasps\nmy house\n\n").contains("food fried goose |")
+}
+
 test "a far home without enough fondness ends in a huff" with scenarios {
   expect has_in_order(play_from_first_crossroads("supper Bob\nsomeone\n\n\nfear Mars\n"), [
     "Fondness 5, grudges 8.",
