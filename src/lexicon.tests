@@ -2,6 +2,8 @@ import ./samples { phrase_of }
 
 fn kind_of(line: Str) -> Kind? { recognize(phrase_of(line)) }
 
+pub fn entries(kind: Kind) -> List<Text> { vocabulary(kind).words().map(word => "{word}") }
+
 test "it knows some everyday things, in any case and in the plural" {
   expect kind_of("my Uncle") == :someone
   expect kind_of(each("fried bananas", "sandwiches", "ice cream", "nasi goreng")) == :food
@@ -21,6 +23,11 @@ test "it doesn't guess when the words are unknown, mixed or negated" {
 test "one known word among others isn't enough" {
   expect kind_of(each("sea bass", "a Mars bar", "a castle in the dark", "the big")) is none
   expect kind_of(each("my aunt's house", "a cave on the Moon")) is none
+}
+
+test "nothing that's been cooked is taken for anything but food" {
+  cooked = each("fried", "spicy", "roast", "boiled", "grilled", "baked")
+  for entry in entries(each(Kind.all)) { expect kind_of("{cooked} {entry}") is none | some(:food) }
 }
 
 test "part of a word isn't the word" {

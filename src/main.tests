@@ -2,7 +2,9 @@
 import random
 import server/scenarios { run_command }
 import ./hands { Hand }
+import ./lexicon
 import ./memory { Kind }
+import ./phrase { capitalized }
 import ./referee { Detour, Referee, Saying }
 import ./route { Route }
 import ./walk { Ending }
@@ -165,6 +167,15 @@ test "a far home in the right hand at the last moment wins" with scenarios {
 test "a far place that's named like a food or a fright can be its home" with scenarios {
   place = each("the Big Apple", "Bath")
   expect play_from_first_crossroads("\n\nname rice\nfear {place}\nfar\n").contains("YOU WIN")
+}
+
+test "any food or fright that's written as a name is asked about" with scenarios {
+  scenarios.run(main, autostart: false, () => {
+    for word in lexicon.entries(each(Kind.food, :fright)) {
+      input = "Zork\nQuux\nPlugh\nLittle {capitalized(word)}\n"
+      expect run_command("", input: input).stdout.contains("(Say someone, food")
+    }
+  })
 }
 
 test "fried goose for supper is food" with scenarios {
