@@ -27,8 +27,9 @@
 - A route's spins never add up to whole turns, so the first home never ends up back in HOME.
 - Every answer is someone, food, a fright, nearby or far away, and stays so for the whole game. The
   ogre guesses only if it knows every word that matters. Otherwise it asks, and believes the reply.
-- In the opening questions, a name is always someone, and an unknown supper or fear is taken to be
-  food or a fright without asking.
+  It also asks about a food or a fright with a capital, such as Bath, since that may be a name.
+- In the opening questions, a name is always someone, and it never asks about the supper or the
+  fear. If it doesn't know them, they're food and a fright.
 - Answers that differ only in case, outer punctuation, invisible characters or a leading article are
   the same words. The ogre refuses words that it's already holding, and punctuation alone is no
   answer. `+`, `$` and emoji aren't punctuation, so C++ isn't C.

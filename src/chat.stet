@@ -211,7 +211,7 @@ fn ask_about(hand: Hand) -> Phrase? {
 
 // Finds out what the words name, by asking if need be. An empty reply takes the words back.
 fn identify(phrase: Phrase) -> Kind? {
-  if lexicon.recognize(phrase) is some(kind) { return kind }
+  if lexicon.recognize_for_sure(phrase) is some(kind) { return kind }
 
   speak(story.never_heard_of(phrase))
   loop {

@@ -2,7 +2,7 @@
 // of the kinds, so a reply to "what sort of thing is it?" is read in the same way.
 import unicode
 import ./memory { Kind }
-import ./phrase { Phrase }
+import ./phrase { Phrase, bare }
 
 const people = """
   aunt auntie baby boss brother cousin dad daughter dentist doctor father friend grandma grandfather
@@ -12,10 +12,10 @@ const people = """
 
 const foods = """
   apple bakso banana bean biscuit bread burger cabbage cake candy carrot cheese chili chip chocolate
-  coconut coffee cookie corn cream curry custard doughnut dumpling durian egg food fries fruit
+  coconut coffee cookie corn cream curry custard doughnut dumpling durian egg food fried fries fruit
   goreng jam klepon lawar mango mangoes nasi noodle omelette pancake papaya pasta peanut pie
   pineapple pisang pizza porridge potato potatoes pudding rambutan rice salad sambal sandwich satay
-  sate sausage soup stew sushi taco tea tempe tempeh toast tofu waffle
+  sate sausage soup spicy stew sushi taco tea tempe tempeh toast tofu waffle
   """
 
 const frights = """
@@ -39,8 +39,8 @@ const far_places = """
 
 // These don't change what sort of thing a phrase names.
 const little_words = """
-  a an and angry away big cold fried giant hot ice is it it's its little lots my next of old our
-  really small some something somewhere spicy that's the tiny very your
+  a an and angry away big cold giant hot ice is it it's its little lots my next of old our
+  really small some something somewhere that's the tiny very your
   """
 
 table vocabulary(kind: Kind) -> Str {
@@ -58,6 +58,16 @@ pub fn recognize(phrase: Phrase) -> Kind? {
   if telling.is_empty() { return none }
 
   Kind.all.first_where(kind => telling.all(word => is_listed(word, vocabulary(kind))))
+}
+
+// Like `recognize`, but a food or a fright with a capital may be a name, such as the Big Apple.
+pub fn recognize_for_sure(phrase: Phrase) -> Kind? {
+  kind = try recognize(phrase)
+  has_capital = unicode.words(phrase.words).any(word => {
+    word.char_list().any(unicode.is_upper) and not little_words.words().has(bare(word))
+  })
+
+  if has_capital and kind is :food | :fright { none } else { kind }
 }
 
 fn is_listed(word: Str, entries: Str) -> Bool {
