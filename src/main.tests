@@ -58,6 +58,11 @@ test "a nickname keeps both of its quotation marks" with scenarios {
   expect play("Dwayne \"The Rock\"\n").contains("Dwayne \"The Rock\"")
 }
 
+test "the ogre tells you from me in a list" with scenarios {
+  printed = play("Susan\nrice\ngeese\nwith you, me and my cat\nnear\n")
+  expect printed.contains("with me, you and your cat")
+}
+
 test "an empty or repeated answer is asked for again" with scenarios {
   printed = play("\nSusan\nSUSAN\nrice\n")
   expect printed.count("What is your name?") == 2 and printed.count("for supper?") == 2
