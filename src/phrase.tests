@@ -85,6 +85,14 @@ test "the ogre says the words from its own side" {
   expect phrase("your mystery").echo() == "my mystery"
 }
 
+test "punctuation around a word doesn't change how it's said back" {
+  word = each("my", "Our", "your", "me", "YOU", "myself", "yourself", "mystery", "élodie")
+  (open, close) = each(("", ","), ("", "!"), ("", "…"), ("(", ")"), ("\"", "\""), ("*", "*"))
+  dressed = phrase("X {open}{word}{close} X")
+  expect dressed.echo() == "X {open}{phrase(word).echo()}{close} X"
+  expect dressed.as_name() == "X {open}{phrase(word).as_name()}{close} X"
+}
+
 test "any words can be a name" {
   expect phrase("fried bananas").as_name() == "Fried Bananas"
   expect phrase("élodie McKay").as_name() == "Élodie McKay"
