@@ -61,8 +61,17 @@ pub fn Phrase.of(typed: [Text]) -> Phrase? {
 }
 
 // Returns the words from the ogre's side, so that "my house" becomes "your house".
-pub fn Phrase.echo(self) -> Text {
-  unicode.words(@words).map(word => from_other_side(word)).join(" ")
+pub fn Phrase.echo(self) -> Text { @with_each_word(word => from_other_side(word)) }
+
+// Changes each word, and leaves the punctuation around it as it is.
+fn Phrase.with_each_word(self, change: fn(Str) -> Text) -> Text {
+  changed = unicode.words(@words).map(typed => {
+    (opening, rest) = unicode.split_prefix_where(typed, is_punctuation)
+    (word, closing) = unicode.split_suffix_where(rest, is_punctuation)
+    "{opening}{change(word)}{closing}"
+  })
+
+  changed.join(" ")
 }
 
 fn from_other_side(word: Str) -> Text {
@@ -78,9 +87,7 @@ fn from_other_side(word: Str) -> Text {
 }
 
 // Returns the words as a form of address, such as "Fried Bananas".
-pub fn Phrase.as_name(self) -> Text {
-  unicode.words(@words).map(word => capitalized(word)).join(" ")
-}
+pub fn Phrase.as_name(self) -> Text { @with_each_word(word => capitalized(word)) }
 
 pub fn capitalized(text: Str) -> Text {
   var rest = text
