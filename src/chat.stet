@@ -21,6 +21,15 @@ pub fn play(seed: Int) {
   // There's one walk, so the route and the feelings can't be lost by starting another.
   claim Walk.new.calls.size <= 1
 
+  // It starts with the answers as the player gave them.
+  claim before Walk.new(ogre, _) { last interview returned heard and identical(ogre, heard) }
+
+  // No spin comes unannounced, and each but the first follows a chance to correct.
+  claim before Walk.cross(walk) { is_announced(walk) }
+  claim before cross(walk, _) {
+    walk.passed == 0 or (last offer_correction(offered, _) returned _ and identical(offered, walk))
+  }
+
   // The story ends as the walk did after its last spin.
   claim before story.last_words(ending, ogre) {
     last Walk.cross(spun) returned _
@@ -51,6 +60,13 @@ pub fn play(seed: Int) {
   } catch PlayerLeft(_) {
     speak(story.farewell())
   }
+}
+
+// The latest announcement was of the crossroads and the spin that this walk comes to next.
+spec fn is_announced(walk: Walk) -> Bool {
+  last story.arrival(crossroads, spin) returned _
+    and Int(crossroads) == walk.passed
+    and spin == walk.route[walk.passed]
 }
 
 fn interview(edit voice: Voice) -> Ogre {
@@ -111,6 +127,8 @@ fn cross(edit walk: Walk, edit voice: Voice) {
   claim before story.arrival(crossroads, spin) {
     Int(crossroads) == (old walk).passed and spin == (old walk).spins_ahead()[0]
   }
+
+  claim before Walk.cross(spun) { is_announced(spun) }
 
   spec announced = (old walk).spins_ahead()[0]
   claim walk.route == old walk.route and walk.passed == old walk.passed + 1
@@ -206,6 +224,11 @@ fn understand(ogre: Ogre, phrase: Phrase) -> Memory? {
 }
 
 fn ask_about(hand: Hand) -> Phrase? {
+  claim if succeeds { last story.question(asked) returned _ and asked == hand }
+  claim if succeeds {
+    last replies.read_answer returned answer and result == answer
+  }
+
   replies.read_answer(hand, ask(screen.speech(story.question(hand))))
 }
 
