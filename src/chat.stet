@@ -101,6 +101,8 @@ fn first_answer(hand: Hand, earlier: [Memory]) -> Memory {
     last ask_about(asked) returned some(phrase) and asked == hand and result.phrase == phrase
   }
 
+  claim if succeeds { result.grudges == 0 and result.fondness == 0 }
+
   loop {
     phrase = ask_about(hand) else continue
     if earlier.any(answer => answer.phrase.key == phrase.key) {
@@ -175,6 +177,19 @@ fn offer_correction(edit walk: Walk, edit voice: Voice) {
       }
   }
 
+  // The words are those of the player's line, or of their reply if it named only a hand.
+  claim before understand(_, phrase) {
+    last replies.read_move returned :correct(named, typed)
+      and (typed == phrase
+        or (typed is none
+          and last ask_about(asked) returned some(reply)
+          and asked == named
+          and reply == phrase))
+  }
+
+  // Words that it has understood always make a correction.
+  claim if succeeds and understand returned some(_) { not walk.may_correct }
+
   // The ogre protests about what that hand held, and then reacts to what it holds now.
   claim before Voice.protest(_, hand, memory) {
     last replies.read_move returned :correct(named, _)
@@ -209,6 +224,16 @@ fn offer_correction(edit walk: Walk, edit voice: Voice) {
 fn understand(ogre: Ogre, phrase: Phrase) -> Memory? {
   claim if succeeds and result is some(said) { ogre.hand_with(said.phrase.key) is none }
   claim if succeeds and result is some(said) { said.phrase.key == phrase.key }
+
+  // It turns words down for no other reason.
+  claim if succeeds and result is none {
+    ogre.hand_with(phrase.key) is not none or last identify returned none
+  }
+
+  // New words are kept as they were typed and identified, and start with no feelings.
+  claim if succeeds and result is some(said) and ogre.recall(phrase.key) is none {
+    last identify(asked) returned some(kind) and asked == phrase and said == Memory(phrase, kind)
+  }
 
   if ogre.hand_with(phrase.key) is not none {
     speak(story.already_holding(phrase))

@@ -62,6 +62,11 @@ pub fn Ogre.hand_with(self, key: Str) -> Hand? {
 
 // Returns what it remembers of these words, whether or not they're still in a hand.
 pub fn Ogre.recall(self, key: Str) -> Memory? {
+  // The claims that nothing is forgotten would say nothing if this never found any words.
+  claim every hand: Hand {
+    if @holding(hand).phrase.key == key { result == @holding(hand) }
+  }
+
   if @hand_with(key) is some(hand) { @holding(hand) } else { @put_down.get(key) }
 }
 
