@@ -8,6 +8,18 @@
 - **In what order do the hands stand?** The spec's example swaps the name with the supper while the
   home becomes the fear. One spin can only do that if those pairs face each other, so the ring is
   NAME, FEAR, SUPPER, HOME. The questions are still asked in the spec's order.
+- **May a correction use words that are in another hand?** Called Fried Bananas, a player may well
+  say "my name is Susan". The ogre refuses, at no cost, since it's holding Susan elsewhere. It could
+  swap the two hands, but that changes two answers, or hold her twice, but that doubles her feelings.
+- **May a player overrule what sort of thing their words are?** They can't. Someone who gives their
+  name as Paris, and later aims "Paris" at HOME, spends the correction and loses, since it's still
+  someone. "the big apple" in lower case is food. The ogre could check before each correction, at
+  the cost of a line each time.
+- **Should hints suggest words that were put down?** They don't, so they can give up on a game that
+  can be won. With README.md's four answers on parade 1, walk on twice and say `supper Mars`. Kadek
+  then doubts that it can be cheered up, but `supper fried bananas` wins.
+- **Which marks make new words?** Today C++ isn't C, but C# is, since # counts as punctuation.
+  Counting every mark would tell those apart, but would let a mark shed a grudge.
 
 ## Rules that must always hold
 
