@@ -2,15 +2,6 @@
 
 ## Open questions about the spec
 
-- **Is "happily" a second thing to achieve?** We take it that it is. If it weren't, one correction
-  before the last crossroads would always win, and there'd be nothing to plan. An ogre that lives
-  far away but holds no more fondness than grudges still leaves, in a huff, and that isn't a win.
-- **In what order do the hands stand?** The spec's example swaps the name with the supper while the
-  home becomes the fear. One spin can only do that if those pairs face each other, so the ring is
-  NAME, FEAR, SUPPER, HOME. The questions are still asked in the spec's order.
-- **May a correction use words that are in another hand?** Called Fried Bananas, a player may well
-  say "my name is Susan". The ogre refuses, at no cost, since it's holding Susan elsewhere. It could
-  swap the two hands, but that changes two answers, or hold her twice, but that doubles her feelings.
 - **May a player overrule what sort of thing their words are?** They can't. Someone who gives their
   name as Paris, and later aims "Paris" at HOME, spends the correction and loses, since it's still
   someone. "the big apple" in lower case is food. The ogre could check before each correction, at
@@ -18,8 +9,6 @@
 - **Should hints suggest words that were put down?** They don't, so they can give up on a game that
   can be won. With README.md's four answers on parade 1, walk on twice and say `supper Mars`. Kadek
   then doubts that it can be cheered up, but `supper fried bananas` wins.
-- **Which marks make new words?** Today C++ isn't C, but C# is, since # counts as punctuation.
-  Counting every mark would tell those apart, but would let a mark shed a grudge.
 
 ## Rules that must always hold
 
@@ -35,6 +24,10 @@
 
 ## Other rules that a player would notice
 
+- Happy means more fondness than grudges. An ogre that lives far away but isn't happy still leaves,
+  in a huff, and that isn't a win.
+- The ring is NAME, FEAR, SUPPER, HOME, though the opening questions come in the spec's order.
+- A correction never swaps hands, and no words are held twice.
 - The first correction comes after the first spin, so there are four in all.
 - A route's spins never add up to whole turns, so the first home never ends up back in HOME.
 - Every answer is someone, food, a fright, nearby or far away, and stays so for the whole game. The
@@ -44,7 +37,8 @@
   fear. If it doesn't know them, they're food and a fright.
 - Answers that differ only in case, outer punctuation, invisible characters or a leading article are
   the same words. The ogre refuses words that it's already holding, and punctuation alone is no
-  answer. `+`, `$` and emoji aren't punctuation, so C++ isn't C.
+  answer. `+`, `$` and emoji aren't punctuation, so C++ isn't C, but C# is.
+- The ogre says words back from its own side, with no grammar, so "you" always becomes "me".
 - Replaced words don't count toward the ending unless they're said again.
 - Besides an empty line, `walk`, `walk on`, `go`, `go on`, `next`, `pass`, `skip`, `spin`, `ok` and
   `okay` walk on. Any line but a command sets off for the first crossroads.
