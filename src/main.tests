@@ -216,6 +216,18 @@ test "saying no to the ogre doesn't cost the correction" with scenarios {
   expect has_in_order(printed, ["Mars", "Crossroads 2"])
 }
 
+test "a question doesn't use up my turn" with scenarios {
+  printed = play_from_first_crossroads("you live in a cake?\nsupper rice?!\ngo on?\nsupper rice\n")
+  (turn, some(rest)) = printed.cut_text("Crossroads 2") else panic("there was no spin")
+  expect turn.count("without the question mark") == 3 and not rest.contains("Crossroads 3")
+  expect has_in_order(rest, [
+    "fried bananas | FEAR",
+    "my house | SUPPER",
+    "Susan | HOME",
+    "rice | Fondness 5, grudges 2.",
+  ])
+}
+
 test "naming only a hand gets its question again" with scenarios {
   expect has_in_order(play_from_first_crossroads("home\non Mars\n"), [
     "Crossroads 1",
