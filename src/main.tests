@@ -228,6 +228,42 @@ test "a question doesn't use up my turn" with scenarios {
   ])
 }
 
+// Each way to end a turn: what's typed first, and then the line that does it.
+const turn_endings: List<(Text, Text)> = [
+  ("", "ok"),
+  ("", "walk on"),
+  ("", "name Mars"),
+  ("", "fear:wasps"),
+  ("", "change supper to rice"),
+  ("", "No, you live on the Moon"),
+  ("home\n", "on Mars"),
+  ("name Zork\n", "far"),
+  ("name\nZork\n", "far"),
+]
+
+test "whatever would end my turn, as a question it only gets me asked again" with scenarios {
+  (typed, line) = each(turn_endings)
+  so_far = play_from_first_crossroads(typed).cut_text(" OGRE (waving").0
+  unasked = play_from_first_crossroads("{typed}{line}\n")
+  for mark in ["?", " ? ", "?!", "!?", "?\"", "?” !", "?\u{200b}"] {
+    printed = play_from_first_crossroads("{typed}{line}{mark}\n{line}\n")
+    (before, some(resumed)) =
+      printed.cut_text("without the question mark.)") else panic("it wasn't taken for a question")
+
+    expect before == "{so_far} (Asking costs nothing. If you mean it, say it "
+    expect unasked.ends_with(resumed) and so_far.size + resumed.size > unasked.size
+  }
+}
+
+test "a question mark changes nothing before the walk, or in a command" with scenarios {
+  input = each(
+    "Susan?\nrice?\ngeese?\nZork?\nfar?\nready?\n",
+    "{honest_answers}\nhint?\nhelp?\nnice tusks?\nquit?\n\n",
+  )
+
+  expect play(input) == play(input.replace("?", ""))
+}
+
 test "naming only a hand gets its question again" with scenarios {
   expect has_in_order(play_from_first_crossroads("home\non Mars\n"), [
     "Crossroads 1",
