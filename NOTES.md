@@ -2,6 +2,11 @@
 
 ## Open questions about the spec
 
+- **Is a correction that takes several lines all "between spins"?** We take it that it is, since a
+  question must never end my turn. So `home?` doesn't start one, and `Mars?` or `far?` doesn't
+  finish one: the game says to drop the question mark, and asks again. The "other prompts" that
+  ignore a question mark are those before the first spin.
+- **Should `quit?` quit?** It does, at every prompt, since it neither corrects nor walks on.
 - **May a player overrule what sort of thing their words are?** They can't. Someone who gives their
   name as Paris, and later aims "Paris" at HOME, spends the correction and loses, since it's still
   someone. "the big apple" in lower case is food. The ogre could check before each correction, at
@@ -21,6 +26,7 @@
 5. However I answered and whatever the route, careful talk can still win after the first spin.
 6. When it quotes me, the words are mine, even though it has the question wrong.
 7. The joke is on the ogre, and never on the ceremony or the people who keep it.
+8. A question between spins never changes an answer or a feeling, and never ends my turn.
 
 ## Other rules that a player would notice
 
@@ -42,6 +48,9 @@
 - Replaced words don't count toward the ending unless they're said again.
 - Besides an empty line, `walk`, `walk on`, `go`, `go on`, `next`, `pass`, `skip`, `spin`, `ok` and
   `okay` walk on. Any line but a command sets off for the first crossroads.
+- A line is a question if it ends in `?`, ignoring any spaces, `!`, quotation marks and invisible
+  characters after that. If it would otherwise correct or walk on, I'm told to say it without the
+  question mark.
 - `help`, `rules`, `quit`, `exit`, `bye` and `goodbye` are commands at every prompt, when they're
   the whole line. Quitting, the end of the input and all three endings exit with 0.
 - Hints are free, and plan only with new words. So they can miss a win that needs an old favourite

@@ -6,7 +6,7 @@ import ./hints
 import ./lexicon
 import ./memory { Kind, Memory }
 import ./ogre { Ogre }
-import ./phrase { Phrase, split_words }
+import ./phrase { Phrase, is_question, split_words }
 import ./replies
 import ./route { Crossroads }
 import ./screen
@@ -115,7 +115,7 @@ fn first_answer(hand: Hand, earlier: [Memory]) -> Memory {
       :name => :someone
       :supper => lexicon.recognize(phrase) else :food
       :fear => lexicon.recognize(phrase) else :fright
-      :home => identify(phrase)
+      :home => identify(phrase, is_between_spins: false)
     }
 
     if kind is some(known) { return Memory(phrase, known) }
@@ -182,7 +182,7 @@ fn offer_correction(edit walk: Walk, edit voice: Voice) {
     last replies.read_move returned :correct(named, typed)
       and (typed == phrase
         or (typed is none
-          and last ask_about(asked) returned some(reply)
+          and last ask_for_correction(asked) returned some(reply)
           and asked == named
           and reply == phrase))
   }
@@ -206,10 +206,11 @@ fn offer_correction(edit walk: Walk, edit voice: Voice) {
   loop {
     match replies.read_move(ask(story.move_prompt)) {
       :walk_on => return
+      :only_asking => narrate(story.only_asking)
       :hint => narrate(story.advice(hints.find(walk)))
       :unclear => speak(voice.small_talk(walk.ogre))
       :correct(hand, typed) => {
-        phrase = typed else ask_about(hand) else continue
+        phrase = typed else ask_for_correction(hand) else continue
         said = understand(walk.ogre, phrase) else continue
         speak(voice.protest(hand, walk.ogre.holding(hand)))
         walk.correct(hand, said)
@@ -232,7 +233,7 @@ fn understand(ogre: Ogre, phrase: Phrase) -> Memory? {
 
   // New words are kept as they were typed and identified, and start with no feelings.
   claim if succeeds and result is some(said) and ogre.recall(phrase.key) is none {
-    last identify(asked) returned some(kind) and asked == phrase and said == Memory(phrase, kind)
+    last identify(asked, _) returned some(kind) and asked == phrase and said == Memory(phrase, kind)
   }
 
   if ogre.hand_with(phrase.key) is not none {
@@ -245,7 +246,7 @@ fn understand(ogre: Ogre, phrase: Phrase) -> Memory? {
     return known
   }
 
-  Memory(phrase, try identify(phrase))
+  Memory(phrase, try identify(phrase, is_between_spins: true))
 }
 
 fn ask_about(hand: Hand) -> Phrase? {
@@ -257,14 +258,34 @@ fn ask_about(hand: Hand) -> Phrase? {
   replies.read_answer(hand, ask(screen.speech(story.question(hand))))
 }
 
+// Asks a hand's question again between spins, where a question in reply doesn't count.
+fn ask_for_correction(hand: Hand) -> Phrase? {
+  claim if succeeds { last story.question(asked) returned _ and asked == hand }
+  claim if succeeds {
+    last replies.read_answer returned answer and result == answer
+  }
+
+  loop {
+    line = ask(screen.speech(story.question(hand)))
+    answer = try replies.read_answer(hand, line)
+    if not is_question(line) { return answer }
+
+    narrate(story.only_asking)
+  }
+}
+
 // Finds out what the words name, by asking if need be. An empty reply takes the words back.
-fn identify(phrase: Phrase) -> Kind? {
+fn identify(phrase: Phrase, is_between_spins: Bool) -> Kind? {
   if lexicon.recognize_for_sure(phrase) is some(kind) { return kind }
 
   speak(story.never_heard_of(phrase))
   loop {
-    reply = Phrase.of(split_words(ask(story.kind_prompt))) else return none
-    if lexicon.recognize(reply) is some(kind) { return kind }
+    line = ask(story.kind_prompt)
+    reply = try Phrase.of(split_words(line))
+    kind = lexicon.recognize(reply) else continue
+    if not (is_between_spins and is_question(line)) { return kind }
+
+    narrate(story.only_asking)
   }
 }
 

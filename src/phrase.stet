@@ -33,6 +33,21 @@ fn is_padding(c: Char) -> Bool {
 
 fn is_double_quote(c: Char) -> Bool { c is '"' | '“' | '”' | '„' }
 
+fn is_quotation_mark(c: Char) -> Bool {
+  is_double_quote(c) or c is '\'' | '‘' | '’' | '‚' | '«' | '»' | '‹' | '›' | '」' | '』'
+}
+
+pub fn is_question(line: Str) -> Bool { before_question_mark(line) is not none }
+
+// Returns none unless the line ends in ?, apart from any spaces, ! and quotation marks.
+pub fn before_question_mark(line: Str) -> Str? {
+  (asked, marks) = unicode.split_suffix_where(line, c => {
+    c is '?' | '!' or c.is_space() or is_quotation_mark(c) or unicode.is_default_ignorable(c)
+  })
+
+  if marks.has('?') { asked } else { none }
+}
+
 // A quotation mark at either end stays if there's one inside that may be its partner.
 fn unpadded(text: Str) -> Str {
   inside = unicode.trim_where(text, is_padding)

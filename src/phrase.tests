@@ -17,6 +17,14 @@ test "marks around any part of an answer are said back in pairs" {
   expect phrase(typed + each("", ".")).words == typed
 }
 
+test "any line is a question if it ends in ?, before spaces, ! and quotation marks" (line: Text) {
+  for tail in ["", " \t\r", "\u{a0}", "!!", "\"", "'", "”", "’", " »", "!\" !"] {
+    expect is_question("{line}?{tail}")
+  }
+
+  for tail in [".", ")", " no", " (far)"] { expect not is_question("{line}?{tail}") }
+}
+
 test "punctuation alone is no answer" {
   expect Phrase.of(split_words(each("", "   ", "?", "... !", "-", "…", ":)"))) is none
 }

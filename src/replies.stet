@@ -1,13 +1,16 @@
 // Works out what the player means by a line.
 import ./hands { Hand }
-import ./phrase { Phrase, bare, split_words }
+import ./phrase { Phrase, bare, before_question_mark, split_words }
 
 // What the player may do between two spins.
 pub type Move =
   | walk_on
   | correct(Hand, Phrase?)  // with no words if only the hand was named
+  | only_asking             // a question that would otherwise correct or walk on
   | hint
   | unclear
+
+fn Move.acts(self) -> Bool { self is :walk_on | :correct(_, _) }
 
 // In these lists, the choices are parted by |, and a longer one comes before any that begins it.
 const ways_to_change = "correct|change"
@@ -65,6 +68,15 @@ fn answer_in(hand: Hand, words: [Text]) -> Phrase? {
 }
 
 pub fn read_move(line: Str) -> Move {
+  move = move_in(line)
+  asked = before_question_mark(line) else return move
+
+  // "go on ?" is only a move without its mark, and "?" by itself isn't meant as an empty line.
+  would_act = move.acts() or (not asked.is_empty() and move_in(asked).acts())
+  if would_act { :only_asking } else { move }
+}
+
+fn move_in(line: Str) -> Move {
   words = split_words(with_space_after_label(line))
   if words.is_empty() or is_one_of(words, ways_to_walk_on) { return :walk_on }
   if is_one_of(words, "hint") { return :hint }

@@ -106,8 +106,10 @@ test "talking back, or starting a correction and breaking off, never ends the tu
     for start in openers(hand).split('|') { lines.push(start) }
   }
 
-  line = each(lines) + each("", "!", ",", "?", "...")
-  expect read_move(each(line, line.upper_ascii())) is :unclear | :correct(_, none)
+  line = each(lines)
+  typed = each(line, line.upper_ascii())
+  expect read_move(typed + each("", "!", ",", "...")) is :unclear | :correct(_, none)
+  expect read_move("{typed}?") == if read_move(typed) == :unclear { :unclear } else { :only_asking }
 }
 
 test "a hint can be asked for" { expect read_move("Hint?") == :hint }
@@ -119,5 +121,11 @@ test "a command has to be the whole line" {
 
 test "any line can be read" (line: Text, hand: Hand) {
   if read_answer(hand, line) is some(said) { expect not said.words.is_empty() }
-  expect read_move("{hand.name} {line}") is :correct(named, _) and named == hand
+  typed = "{hand.name} {line}" + each("", "?")
+  move = read_move(typed)
+  if phrase.is_question(typed) {
+    expect move == :only_asking
+  } else {
+    expect move is :correct(named, _) and named == hand
+  }
 }

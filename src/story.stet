@@ -92,6 +92,8 @@ pub const set_off_prompt = "(Press Enter to set off.)"
 pub const move_prompt =
   "(Correct a hand, as in: supper ice cream. Or type hint, or Enter to walk on.)"
 
+pub const only_asking = "(Asking costs nothing. If you mean it, say it without the question mark.)"
+
 pub const rules = """
   TO WIN, have somewhere far away in the HOME hand after the last crossroads, with more fondness
   than grudges across the four hands.
