@@ -174,6 +174,26 @@ test "a far place that's named like a food or a fright can be its home" with sce
   expect play_from_first_crossroads("\n\nname rice\nfear {place}\nfar\n").contains("YOU WIN")
 }
 
+test "I can say that the big apple is far away" with scenarios {
+  sort = each("(far)", "(Far Away)")
+  printed = play_from_first_crossroads("\n\nname rice\nfear the big apple {sort}\n")
+  expect not printed.contains("(Say someone, food")
+  expect has_in_order(printed, [
+    "| HOME . x far away the big apple | Fondness 7, grudges 5.",
+    "YOU WIN",
+  ])
+}
+
+test "a sort that disagrees, or has no words, costs nothing" with scenarios {
+  printed =
+    play_from_first_crossroads("\n\nname rice\nfear Susan (far)\nfear (far)\nfear the Moon\n")
+  expect has_in_order(printed, [
+    "I know \"Susan\" to be someone",
+    "far away the Moon | Fondness 7, grudges 5.",
+    "YOU WIN",
+  ])
+}
+
 test "any food or fright that's written as a name is asked about" with scenarios {
   scenarios.run(main, autostart: false, () => {
     for word in lexicon.entries(each(Kind.food, :fright)) {
