@@ -194,6 +194,12 @@ test "a sort that disagrees, or has no words, costs nothing" with scenarios {
   ])
 }
 
+test "a sort may follow the words when it asks for them, but not before the walk" with scenarios {
+  expect play_from_first_crossroads("home\n(far)\nhome\nin the big apple (far)\n")
+    .contains("| NAME + . far away the big apple |")
+  expect play("Susan\nrice (far)\ngeese\nmy house\n\n").contains("food rice (far) |")
+}
+
 test "any food or fright that's written as a name is asked about" with scenarios {
   scenarios.run(main, autostart: false, () => {
     for word in lexicon.entries(each(Kind.food, :fright)) {
@@ -380,6 +386,17 @@ test "on every route, a careful talker who trusts the announcement wins" with sc
   })
 }
 
+test "new words are the sort that I say, and words that it has held keep theirs" with scenarios {
+  sort = each(Kind.all)
+  saying = each(Saying.all)
+  scenarios.run(main, autostart: false, () => {
+    var referee = referee_at_first_crossroads(1)
+    referee.correct(:fear, :taxes, sort: :near)  // This puts Susan down.
+    referee.correct(:name, saying, sort: sort)
+    _ = referee.finish()
+  })
+}
+
 fn pick<T: Copy>(edit rng: random.Rng, choices: [T]) -> T { choices[rng.below(choices.size)] }
 
 // What to say if the ogre asks what the words are. None takes them back.
@@ -399,7 +416,7 @@ fn play_at_random(parade: Int, seed: Int) -> Ending {
   answer_at_random(edit referee, edit rng, Saying.all)
   while not referee.is_over() {
     hand = pick(edit rng, Hand.all)
-    match rng.below(6) {
+    match rng.below(8) {
       0 => referee.walk_on()
       1 => referee.take_detour(pick<Detour>(edit rng, [
         :small_talk,
@@ -408,6 +425,7 @@ fn play_at_random(parade: Int, seed: Int) -> Ending {
         :no_answer(hand),
       ]))
       2 => referee.correct(referee.bound_for(:home), pick(edit rng, Saying.all), told: :far)
+      3 | 4 => referee.correct(hand, pick(edit rng, Saying.all), sort: pick(edit rng, Kind.all))
       else => referee.correct(hand, pick(edit rng, Saying.all), pick(edit rng, explanations))
     }
   }

@@ -132,8 +132,8 @@ fn Referee.answer_question(edit self, hand: Hand, line: Str) {
   @reply("OGRE (opening its {label(hand)} hand): {question(hand)}", line)
 }
 
-pub fn Referee.is_holding(self, saying: Saying) -> Bool {
-  @held.values().any(answer => answer.saying == saying)
+fn Referee.hand_with(self, saying: Saying) -> Hand? {
+  ring.first_where(hand => @held.get(hand)?.saying == saying)
 }
 
 fn Referee.hear_refusal(edit self, words: Str) {
@@ -152,7 +152,7 @@ fn Referee.identify(edit self, saying: Saying, told: Kind?) -> Kind? {
 // Answers one of the four opening questions. Returns false if it has to be asked again.
 pub fn Referee.introduce(edit self, hand: Hand, saying: Saying, told: Kind? = none) -> Bool {
   @answer_question(hand, saying.words)
-  if @is_holding(saying) {
+  if @hand_with(saying) is not none {
     @hear_refusal(saying.words)
     return false
   }
@@ -191,21 +191,32 @@ pub fn Referee.walk_on(edit self) {
   @watch_spin()
 }
 
-// Tries a correction. If the ogre takes it, the next spin has to follow at once.
-pub fn Referee.correct(edit self, hand: Hand, saying: Saying, told: Kind? = none) {
-  if @is_holding(saying) {
-    @move("{hand.name} {saying.words.upper_ascii()}")
+// Tries a correction, which may end with a `sort` in brackets. If the ogre takes it, the next spin
+// has to follow at once.
+pub fn Referee.correct(
+  edit self,
+  hand: Hand,
+  saying: Saying,
+  told: Kind? = none,
+  sort: Kind? = none,
+) {
+  brackets = if sort is some(kind) { " ({kind.name})" } else { "" }
+  if @hand_with(saying) is some(holder) {
+    @move("{hand.name} {saying.words.upper_ascii()}{brackets}")
     @hear_refusal(saying.words.upper_ascii())
+    _ = @disputes_sort(@holding(holder), sort)
     return
   }
 
-  answer = if @put_down.swap_remove(saying) is some(remembered) {
-    @move("{hand.name} ({saying.words.upper_ascii()})")
+  answer = if @put_down.get(saying) is some(remembered) {
+    @move("{hand.name} ({saying.words.upper_ascii()}){brackets}")
+    if @disputes_sort(remembered, sort) { return }
+
     expect @speech("remembering").starts_with("{remembered.quoted()} again?")
     remembered
   } else {
-    @move("{hand.name} {saying.words}")
-    Answer { saying, kind: @identify(saying, told) else return }
+    @move("{hand.name} {saying.words}{brackets}")
+    Answer { saying, kind: sort else @identify(saying, told) else return }
   }
 
   replaced = @holding(hand)
@@ -215,6 +226,14 @@ pub fn Referee.correct(edit self, hand: Hand, saying: Saying, told: Kind? = none
   @put_down[replaced.saying] = replaced
   @land(hand, answer)
   @watch_spin()
+}
+
+// Returns true if known words were given another sort, in which case the ogre has to say its own.
+fn Referee.disputes_sort(edit self, known: Answer, sort: Kind?) -> Bool {
+  if sort is none or sort == known.kind { return false }
+
+  expect @speech("firmly").starts_with("I know {known.quoted()} to be {board_label(known.kind)},")
+  true
 }
 
 pub fn Referee.take_detour(edit self, detour: Detour) {
