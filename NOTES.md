@@ -7,10 +7,6 @@
   finish one: the game says to drop the question mark, and asks again. The "other prompts" that
   ignore a question mark are those before the first spin.
 - **Should `quit?` quit?** It does, at every prompt, since it neither corrects nor walks on.
-- **May a player overrule what sort of thing their words are?** They can't. Someone who gives their
-  name as Paris, and later aims "Paris" at HOME, spends the correction and loses, since it's still
-  someone. "the big apple" in lower case is food. The ogre could check before each correction, at
-  the cost of a line each time.
 - **Should hints suggest words that were put down?** They don't, so they can give up on a game that
   can be won. With README.md's four answers on parade 1, walk on twice and say `supper Mars`. Kadek
   then doubts that it can be cheered up, but `supper fried bananas` wins.
@@ -27,6 +23,7 @@
 6. When it quotes me, the words are mine, even though it has the question wrong.
 7. The joke is on the ogre, and never on the ceremony or the people who keep it.
 8. A question between spins never changes an answer or a feeling, and never ends my turn.
+9. Words keep one sort for the whole game, whatever I put in brackets.
 
 ## Other rules that a player would notice
 
@@ -36,9 +33,13 @@
 - A correction never swaps hands, and no words are held twice.
 - The first correction comes after the first spin, so there are four in all.
 - A route's spins never add up to whole turns, so the first home never ends up back in HOME.
-- Every answer is someone, food, a fright, nearby or far away, and stays so for the whole game. The
-  ogre guesses only if it knows every word that matters. Otherwise it asks, and believes the reply.
-  It also asks about a food or a fright with a capital, such as Bath, since that may be a name.
+- Every answer is someone, food, a fright, nearby or far away. Unless I say which, the ogre guesses
+  if it knows every word that matters. Otherwise it asks, and believes the reply. It also asks about
+  a food or a fright with a capital, such as Bath, since that may be a name.
+- A correction's sort may be spelled as on the board, in any case, and a full stop or the like may
+  follow it. It also works in my reply after I've named only a hand. Any other brackets, and all
+  those in the opening answers, are part of my words. A sort with no words before it is no answer.
+- If my brackets disagree with words that it has held, it refuses and says what sort they are.
 - In the opening questions, a name is always someone, and it never asks about the supper or the
   fear. If it doesn't know them, they're food and a fright.
 - Answers that differ only in case, outer punctuation, invisible characters or a leading article are

@@ -7,7 +7,7 @@ import ./lexicon
 import ./memory { Kind, Memory }
 import ./ogre { Ogre }
 import ./phrase { Phrase, is_question, split_words }
-import ./replies
+import ./replies { NewWords }
 import ./route { Crossroads }
 import ./screen
 import ./story
@@ -178,13 +178,13 @@ fn offer_correction(edit walk: Walk, edit voice: Voice) {
   }
 
   // The words are those of the player's line, or of their reply if it named only a hand.
-  claim before understand(_, phrase) {
+  claim before understand(_, words) {
     last replies.read_move returned :correct(named, typed)
-      and (typed == phrase
+      and (typed == words
         or (typed is none
           and last ask_for_correction(asked) returned some(reply)
           and asked == named
-          and reply == phrase))
+          and reply == words))
   }
 
   // Words that it has understood always make a correction.
@@ -206,12 +206,13 @@ fn offer_correction(edit walk: Walk, edit voice: Voice) {
   loop {
     match replies.read_move(ask(story.move_prompt)) {
       :walk_on => return
+      :only_a_sort => narrate(story.only_a_sort)
       :only_asking => narrate(story.only_asking)
       :hint => narrate(story.advice(hints.find(walk)))
       :unclear => speak(voice.small_talk(walk.ogre))
       :correct(hand, typed) => {
-        phrase = typed else ask_for_correction(hand) else continue
-        said = understand(walk.ogre, phrase) else continue
+        words = typed else ask_for_correction(hand) else continue
+        said = understand(walk.ogre, words) else continue
         speak(voice.protest(hand, walk.ogre.holding(hand)))
         walk.correct(hand, said)
         speak(voice.react(hand, walk.ogre.holding(hand)))
@@ -221,32 +222,51 @@ fn offer_correction(edit walk: Walk, edit voice: Voice) {
   }
 }
 
-// Returns none if the ogre is already holding the words, or the player takes them back.
-fn understand(ogre: Ogre, phrase: Phrase) -> Memory? {
+// Returns none if the ogre is already holding the words, or knows them to be of another sort, or
+// the player takes them back.
+fn understand(ogre: Ogre, words: NewWords) -> Memory? {
+  spec key = words.phrase.key
   claim if succeeds and result is some(said) { ogre.hand_with(said.phrase.key) is none }
-  claim if succeeds and result is some(said) { said.phrase.key == phrase.key }
+  claim if succeeds and result is some(said) { said.phrase.key == key }
+
+  // Words that it has held come back as they were, and no words go in as a sort that the player
+  // said they weren't.
+  claim if succeeds and result is some(said) {
+    (ogre.recall(key) is none or ogre.recall(key) == said)
+      and (words.sort is none or words.sort == said.kind)
+  }
 
   // It turns words down for no other reason.
   claim if succeeds and result is none {
-    ogre.hand_with(phrase.key) is not none or last identify returned none
+    ogre.hand_with(key) is not none
+      or (ogre.recall(key) is some(known) and words.sort is some(sort) and sort != known.kind)
+      or last identify returned none
   }
 
   // New words are kept as they were typed and identified, and start with no feelings.
-  claim if succeeds and result is some(said) and ogre.recall(phrase.key) is none {
-    last identify(asked, _) returned some(kind) and asked == phrase and said == Memory(phrase, kind)
+  claim if succeeds and result is some(said) and ogre.recall(key) is none {
+    said == Memory(words.phrase, said.kind)
+      and (words.sort == said.kind
+        or (last identify(asked, _) returned some(kind)
+          and asked == words.phrase
+          and kind == said.kind))
   }
 
-  if ogre.hand_with(phrase.key) is not none {
-    speak(story.already_holding(phrase))
-    return none
-  }
+  // Once it's told the sort, it neither guesses nor asks.
+  claim if words.sort is not none { identify never called }
 
-  if ogre.recall(phrase.key) is some(known) {
-    speak(story.heard_before(known))
-    return known
-  }
+  phrase = words.phrase
+  known = ogre.recall(phrase.key)
+    else return Memory(phrase, words.sort else try identify(phrase, is_between_spins: true))
 
-  Memory(phrase, try identify(phrase, is_between_spins: true))
+  holder = ogre.hand_with(phrase.key)
+  is_disputed = words.sort is some(sort) and sort != known.kind
+  if holder is not none { speak(story.already_holding(phrase)) }
+  if is_disputed { speak(story.knows_better(known)) }
+  if holder is not none or is_disputed { return none }
+
+  speak(story.heard_before(known))
+  known
 }
 
 fn ask_about(hand: Hand) -> Phrase? {
@@ -259,15 +279,15 @@ fn ask_about(hand: Hand) -> Phrase? {
 }
 
 // Asks a hand's question again between spins, where a question in reply doesn't count.
-fn ask_for_correction(hand: Hand) -> Phrase? {
+fn ask_for_correction(hand: Hand) -> NewWords? {
   claim if succeeds { last story.question(asked) returned _ and asked == hand }
   claim if succeeds {
-    last replies.read_answer returned answer and result == answer
+    last replies.read_correction returned answer and result == answer
   }
 
   loop {
     line = ask(screen.speech(story.question(hand)))
-    answer = try replies.read_answer(hand, line)
+    answer = try replies.read_correction(hand, line)
     if not is_question(line) { return answer }
 
     narrate(story.only_asking)

@@ -245,7 +245,9 @@ pub fn Referee.take_detour(edit self, detour: Detour) {
     }
     :help => {
       @move("help")
-      for start in ["TO WIN", "EACH SPIN", "BETWEEN SPINS", "FEELINGS", "| If it finds"] {
+      for start in [
+        "TO WIN", "EACH SPIN", "BETWEEN SPINS", "THE OGRE GUESSES", "FEELINGS", "| If it finds",
+      ] {
         expect @next().starts_with(start)
       }
     }

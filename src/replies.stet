@@ -1,12 +1,17 @@
 // Works out what the player means by a line.
 import ./hands { Hand }
+import ./memory { Kind }
 import ./phrase { Phrase, bare, before_question_mark, split_words }
+
+// What a correction puts in a hand, and the sort of thing that it is, if the player said.
+pub data NewWords { phrase: Phrase, sort: Kind? }
 
 // What the player may do between two spins.
 pub type Move =
   | walk_on
-  | correct(Hand, Phrase?)  // with no words if only the hand was named
-  | only_asking             // a question that would otherwise correct or walk on
+  | correct(Hand, NewWords?)  // with no words if only the hand was named
+  | only_a_sort               // a hand and a sort, with no words between them
+  | only_asking               // a question that would otherwise correct or walk on
   | hint
   | unclear
 
@@ -60,6 +65,29 @@ pub fn read_answer(hand: Hand, line: Str) -> Phrase? {
   answer_in(hand, without(split_words(line), openers(hand)))
 }
 
+// Like `read_answer`, but for a correction, which may end with a sort.
+pub fn read_correction(hand: Hand, line: Str) -> NewWords? {
+  (words, sort) = split_sort(without(split_words(line), openers(hand)))
+  NewWords { phrase: try answer_in(hand, words), sort }
+}
+
+// Takes a sort in round brackets, such as "(far)", off the end of the words.
+fn split_sort(words: [Text]) -> (List<Text>, Kind?) {
+  joined = words.join(" ")
+  if joined.cut_last('(') is (before, some(rest))
+      and rest.cut(')') is (inside, some(after))
+      and bare(after).is_empty()
+      and sort_named(inside.trim().lower_ascii()) is some(sort) {
+    return (split_words(before), sort)
+  }
+
+  (words, none)
+}
+
+fn sort_named(name: Str) -> Kind? {
+  Kind.all.first_where(kind => kind.name == name or kind.label == name)
+}
+
 // Picks the answer out of what follows a hand's name or one of its openers.
 fn answer_in(hand: Hand, words: [Text]) -> Phrase? {
   answer = without(words, links(hand))
@@ -85,7 +113,12 @@ fn move_in(line: Str) -> Move {
   is_change = match_length(words, ways_to_change) is not none
   for hand in Hand.all {
     length = match_length(sentence, "{hand.name}|{openers(hand)}") else continue
-    return :correct(hand, answer_in(hand, without_joiner(sentence[length..], is_change)))
+    (answer, sort) = split_sort(without_joiner(sentence[length..], is_change))
+    if answer_in(hand, answer) is some(said) {
+      return :correct(hand, NewWords { phrase: said, sort })
+    }
+
+    return if sort is none { :correct(hand, none) } else { :only_a_sort }
   }
 
   :unclear

@@ -2,7 +2,9 @@ import ./samples { phrase_of }
 
 fn answer(hand: Hand, line: Str) -> Text? { read_answer(hand, line)?.words }
 
-fn correction(hand: Hand, words: Str) -> Move { :correct(hand, phrase_of(words)) }
+fn correction(hand: Hand, words: Str, sort: Kind? = none) -> Move {
+  :correct(hand, NewWords { phrase: phrase_of(words), sort })
+}
 
 test "an answer may be bare, or a sentence" {
   expect answer(:name, each("Susan", "I’m Susan.", "My name is Susan!", "call me Susan")) == "Susan"
@@ -89,6 +91,51 @@ test "whatever joins a hand to its new words, the correction has just those word
   expect read_move(start.replace("_", hand.name) + link + words) == correction(hand, words)
 }
 
+const spellings: List<(Text, Kind)> = [
+  ("someone", :someone),
+  ("food", :food),
+  ("fright", :fright),
+  ("a fright", :fright),
+  ("near", :near),
+  ("nearby", :near),
+  ("far", :far),
+  ("far away", :far),
+]
+
+test "any correction may end with a sort, which isn't part of its words" {
+  (name, sort) = each(spellings)
+  brackets =
+    each(" (_)", "(_)", " ( _ ) ", ", (_).", " (_)!").replace("_", each(name, name.upper_ascii()))
+  (line, hand, words) = each(
+    ("name Bob (food)", Hand.name, "Bob (food)"),
+    ("change fear to Zork", Hand.fear, "Zork"),
+    ("you're having rice for supper", Hand.supper, "rice"),
+    ("home:on Mars", Hand.home, "Mars"),
+  )
+
+  expect read_move(line + brackets) == correction(hand, words, sort)
+}
+
+test "any other brackets are part of the words" {
+  words = each(
+    "X (again)",
+    "X (very far)",
+    "X [far]",
+    "X (far) Y",
+    "(far) X",
+    "X ((far))",
+    "X (far",
+    "X ()",
+  )
+  expect read_move("name {words}") == correction(:name, words)
+}
+
+test "a sort with no words before it is no answer" {
+  expect read_move(each("fear (far)", "you live in (Near)", "name ... (someone)")) == :only_a_sort
+  expect read_move(each("(far)", "go on (far)")) == :unclear
+  expect read_correction(each(Hand.all), "(far)") is none
+}
+
 test "an empty line walks on" {
   expect read_move(each("", "  ", "Walk on!")) == :walk_on
   expect read_move(each("walk", "go", "go on", "next", "pass", "skip", "spin", "ok", "okay"))
@@ -121,9 +168,11 @@ test "a command has to be the whole line" {
 
 test "any line can be read" (line: Text, hand: Hand) {
   if read_answer(hand, line) is some(said) { expect not said.words.is_empty() }
-  typed = "{hand.name} {line}" + each("", "?")
+  typed = "{hand.name} {line}" + each("", "?", " (far)")
   move = read_move(typed)
-  if phrase.is_question(typed) {
+  if move == :only_a_sort {
+    expect spellings.any(((name, _)) => typed.lower_ascii().contains(name))
+  } else if phrase.is_question(typed) {
     expect move == :only_asking
   } else {
     expect move is :correct(named, _) and named == hand

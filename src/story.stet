@@ -47,6 +47,14 @@ pub fn already_holding(phrase: Phrase) -> Remark {
   }
 }
 
+pub fn knows_better(known: Memory) -> Remark {
+  Remark {
+    manner: "firmly",
+    speech: "I know \"{known.phrase.words}\" to be {known.kind.label}, and no brackets will change "
+      + "that. I have a PERFECT memory.",
+  }
+}
+
 pub fn never_heard_of(phrase: Phrase) -> Remark {
   Remark {
     manner: "bluffing",
@@ -92,6 +100,8 @@ pub const set_off_prompt = "(Press Enter to set off.)"
 pub const move_prompt =
   "(Correct a hand, as in: supper ice cream. Or type hint, or Enter to walk on.)"
 
+pub const only_a_sort = "(Put your words before the sort, as in: fear the big apple (far).)"
+
 pub const only_asking = "(Asking costs nothing. If you mean it, say it without the question mark.)"
 
 pub const rules = """
@@ -103,6 +113,10 @@ pub const rules = """
 
   BETWEEN SPINS you may correct one answer. Type the hand and the new words, as in "fear the Moon"
   or "you live in a cake". Think where they'll end up, and not where they start.
+
+  THE OGRE GUESSES what sort of thing new words are, and may be wrong. To tell it, end a correction
+  with (someone), (food), (fright), (near) or (far), as in "fear the big apple (far)". Words that it
+  has held before keep their sort.
 
   FEELINGS stick to your words each time they arrive in a hand, by a spin or from you. Words that
   you replace stop counting, but if you say them again their feelings come back too.

@@ -34,6 +34,8 @@ test "the help's examples are corrections that the ogre understands" {
   (text, example, hand) = each(
     ("{rules}", "fear the Moon", Hand.fear),
     ("{rules}", "you live in a cake", Hand.home),
+    ("{rules}", "fear the big apple (far)", Hand.fear),
+    ("{only_a_sort}", "fear the big apple (far)", Hand.fear),
     ("{move_prompt}", "supper ice cream", Hand.supper),
   )
 
