@@ -334,6 +334,19 @@ test "a hint admits when it's too late to cheer the ogre up" with scenarios {
   expect play_from_first_crossroads("\n\n\nhint\n").contains("I doubt we can cheer him up")
 }
 
+test "a hint brings back an old favourite" with scenarios {
+  (hand, totals) = each(("supper", "Fondness 7, grudges 6."), ("home", "Fondness 8, grudges 6."))
+  expect has_in_order(play_from_first_crossroads("\n\nsupper Mars\nhint\n{hand} fried bananas\n"), [
+    "smiling. Put \"fried bananas\" in his HOME hand.",
+    totals,
+    "YOU WIN",
+  ])
+}
+
+test "a hint still gives up when the words that were put down can't win either" with scenarios {
+  expect play_from_first_crossroads("\n\nname my uncle\nhint\n").contains("I doubt we can cheer")
+}
+
 fn first_parade_on_each_route() -> List<Int> {
   var first = Map<Route, Int>()
   for parade in 0..3000 { _ = first.get_or_insert(route.draw(parade), parade) }
