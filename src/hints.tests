@@ -1,5 +1,6 @@
+import random
 import ./route { Route }
-import ./samples { said, susans_ogre }
+import ./samples { phrase_of, said, susans_ogre }
 
 // Follows the hints to the end, checks that each one foretold the ending, and returns that.
 fn follow_hints(take walk: Walk) -> Ending {
@@ -45,29 +46,53 @@ test "after careless play, the hints are honest and still get it to leave" (
   expect follow_hints(walk) != :stays
 }
 
-// Tries every correction with new words on the real walk, which the search only imitates.
+// All that's ever said in these games. The last four are the new words of each turn.
+const sayings: List<Text> = [
+  "Susan", "geese", "fried bananas", "my house", "move 1", "move 2", "move 3", "move 4",
+]
+
+// Returns where each move leads on the real walk, which the search only imitates. That's walking
+// on, or saying new words of any sort, or any earlier words that aren't in a hand.
+fn after_each_move(walk: Walk) -> List<Walk> {
+  earlier = sayings[..3 + walk.passed].filter_map(words => walk.ogre.recall(phrase_of(words).key))
+  choices = Kind.all.map(kind => said(sayings[3 + walk.passed], kind))
+    + earlier.filter(memory => walk.ogre.hand_with(memory.phrase.key) is none)
+
+  var walks: List<Walk> = [walk]
+  for hand in Hand.all {
+    for choice in choices {
+      var corrected = walk
+      corrected.correct(hand, choice)
+      walks.push(corrected)
+    }
+  }
+
+  for edit next in walks { next.cross() }
+  walks
+}
+
 fn can_win(walk: Walk) -> Bool {
   if walk.is_over() { return walk.ending() == :leaves_happily }
-
-  can_win(after_move(walk, none))
-    or Hand.all.any(hand => Kind.all.any(kind => can_win(after_move(walk, (hand, kind)))))
+  after_each_move(walk).any(next => can_win(next))
 }
 
-fn after_move(take walk: Walk, correction: (Hand, Kind)?) -> Walk {
-  if correction is some((hand, kind)) { walk.correct(hand, said("move {walk.passed}", kind)) }
-  walk.cross()
-  walk
-}
-
-test "a hint gives up on a happy ending only when no new words can reach one" (
-  route: Route,
-  careless: [(Hand, Kind)?; 3],
-) {
-  var walk = after_move(at_first_crossroads(route), careless[0])
-  for correction in careless[1..] {
-    walk = after_move(walk, correction)
-    expect (find(walk).ending == :leaves_happily) == can_win(walk)
+// Plays at random, and at each turn sees where the hints would lead from there.
+fn check_hints_in_random_game(route: Route, seed: Int) {
+  var walk = at_first_crossroads(route), rng = random.new(seed)
+  for _ in 0..3 {
+    walk = rng.choice(after_each_move(walk)) else panic("it can always walk on")
+    expect follow_hints(walk) == :leaves_happily or not can_win(walk)
   }
+}
+
+test "if a game can still be won, following the hints wins it" (route: Route, seed: Int) {
+  check_hints_in_random_game(route, seed)
+}
+
+// Only about one game in a hundred needs words that were put down, so it takes this many.
+test "the hints miss no win in a thousand games" {
+  seed = each(0..1000)
+  check_hints_in_random_game(route.draw(seed), seed)
 }
 
 test "it leaves a winning walk alone" {

@@ -468,14 +468,18 @@ test "on every route, doing as the printed hints say wins after any answers" wit
   scenarios.run(main, autostart: false, () => {
     var referee = Referee(parade), rng = random.new(parade)
     answer_at_random(edit referee, edit rng, Saying.all.filter(saying => saying.kind is not none))
-    for unknown in [Saying.zork, :quux, :plugh, :xyzzy] {
-      if referee.ask_for_hint() is some((hand, kind)) {
-        referee.correct(hand, unknown, told: kind)
-      } else {
-        referee.walk_on()
-      }
-    }
-
+    for unknown in [Saying.zork, :quux, :plugh, :xyzzy] { expect referee.follow_hint(unknown) }
     expect referee.finish() == :leaves_happily
+  })
+}
+
+test "on every route, the printed hints foretell the ending after careless talk" with scenarios {
+  parade = each(parades)
+  scenarios.run(main, autostart: false, () => {
+    var referee = referee_at_first_crossroads(parade), rng = random.new(parade)
+    for saying in [Saying.moon, :wasps] { referee.correct(pick(edit rng, Hand.all), saying) }
+    promises = [referee.follow_hint(:zork), referee.follow_hint(:quux)]
+    has_won = referee.finish() == :leaves_happily
+    expect promises == [has_won, has_won]
   })
 }

@@ -259,18 +259,33 @@ pub fn Referee.take_detour(edit self, detour: Detour) {
   }
 }
 
-// Returns the correction that Kadek suggests, if any.
-pub fn Referee.ask_for_hint(edit self) -> (Hand, Kind)? {
+fn Referee.ask_for_hint(edit self) -> Text {
   @move("hint")
   hint = @next()
   expect hint.starts_with("Kadek counts on his fingers")
-  if hint.contains("Just walk on") { return none }
+  hint
+}
 
-  hand = ring.first_where(each => hint.contains("in his {label(each)} hand"))
-  kind = Kind.all.first_where(
-    each => hint.contains(if each == :someone { "somebody" } else { each.name })
-  )
-  (hand else panic("it names no hand"), kind else panic("it names no sort of thing"))
+// Does as Kadek says, with `unheard` for any new words. Returns true if he promised a happy ending.
+pub fn Referee.follow_hint(edit self, unheard: Saying) -> Bool {
+  hint = @ask_for_hint()
+  spins_left = @spins_ahead.size
+  if ring.first_where(each => hint.contains("in his {label(each)} hand")) is some(hand) {
+    if Saying.all.first_where(each => hint.contains("Put \"{each.words}\"")) is some(quoted) {
+      @correct(hand, quoted)
+    } else {
+      kind = Kind.all.first_where(
+        each => hint.contains(if each == :someone { "somebody" } else { each.name })
+      )
+      @correct(hand, unheard, told: kind)
+    }
+  } else {
+    expect hint.contains("Just walk on")
+    @walk_on()
+  }
+
+  expect @spins_ahead.size == spins_left - 1
+  hint.contains("We can send him off smiling.")
 }
 
 fn Referee.watch_spin(edit self) {
