@@ -7,9 +7,6 @@
   finish one: the game says to drop the question mark, and asks again. The "other prompts" that
   ignore a question mark are those before the first spin.
 - **Should `quit?` quit?** It does, at every prompt, since it neither corrects nor walks on.
-- **Should hints suggest words that were put down?** They don't, so they can give up on a game that
-  can be won. With README.md's four answers on parade 1, walk on twice and say `supper Mars`. Kadek
-  then doubts that it can be cheered up, but `supper fried bananas` wins.
 
 ## Rules that must always hold
 
@@ -24,6 +21,7 @@
 7. The joke is on the ogre, and never on the ceremony or the people who keep it.
 8. A question between spins never changes an answer or a feeling, and never ends my turn.
 9. Words keep one sort for the whole game, whatever I put in brackets.
+10. If the game can still be won, following Kadek's hints from there wins it.
 
 ## Other rules that a player would notice
 
@@ -54,5 +52,6 @@
   question mark.
 - `help`, `rules`, `quit`, `exit`, `bye` and `goodbye` are commands at every prompt, when they're
   the whole line. Quitting, the end of the input and all three endings exit with 0.
-- Hints are free, and plan only with new words. So they can miss a win that needs an old favourite
-  to be said again.
+- Hints are free, and count words that were put down, with their feelings. When Kadek advises such
+  words, he quotes them and names the hand. He gives up on a happy ending only when no corrections
+  can reach one. A hint comes within a second.

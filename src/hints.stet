@@ -1,15 +1,23 @@
-// Searches for the best correction, by trying every way to play out the walk with new words.
+// Searches for the best correction, by trying every way to play out the walk.
 import ./hands { Hand, Spin, for_each_hand }
-import ./memory { Kind, reaction }
+import ./memory { Kind, Memory, reaction }
+import ./phrase { Phrase }
 import ./walk { Ending, Walk }
 
+pub type Suggestion = new_words(Kind) | old_words(Phrase)
+
 // `ending` is where the advice leads, if all later advice is followed too.
-pub data Hint { correction: (Hand, Kind)?, ending: Ending }
+pub data Hint { correction: (Hand, Suggestion)?, ending: Ending }
 
 // All that matters about an answer. The search copies these, and not the player's words.
 data Token { kind: Kind, cheer: Int }
 
+fn Token.of(memory: Memory) -> Token { Token { kind: memory.kind, cheer: memory.cheer() } }
+
 type Tokens = [Token; 4]
+
+// What the search puts in a hand: new words, or the spare answer at this position.
+type Choice = fresh(Kind) | spare(Int)
 
 // A far home matters most, and then the total cheer.
 type Outcome = (Bool, Int)
@@ -17,31 +25,48 @@ type Outcome = (Bool, Int)
 pub fn find(walk: Walk) -> Hint {
   proved require walk.may_correct
 
-  tokens = for_each_hand(hand => {
-    Token { kind: walk.ogre.holding(hand).kind, cheer: walk.ogre.holding(hand).cheer() }
-  })
-
+  tokens = for_each_hand(hand => Token.of(walk.ogre.holding(hand)))
   if ending_of(left_alone(tokens, walk.spins_ahead())) == :leaves_happily {
     return Hint { correction: none, ending: :leaves_happily }
   }
 
-  (correction, outcome) = best_move(tokens, walk.spins_ahead())
+  spares = walk.ogre.spare_answers()
+  (move, outcome) = best_move(tokens, spares.map(memory => Token.of(memory)), walk.spins_ahead())
+  correction: (Hand, Suggestion)? = match move {
+    none => none
+    some((hand, :fresh(kind))) => (hand, :new_words(kind))
+    some((hand, :spare(at))) => (hand, :old_words(spares[at].phrase))
+  }
+
   Hint { correction, ending: ending_of(outcome) }
 }
 
-fn best_move(tokens: Tokens, spins: [Spin]) -> ((Hand, Kind)?, Outcome) {
+// What a correction replaces joins the spares, so a plan may put words down and bring them back.
+fn best_move(tokens: Tokens, spares: [Token], spins: [Spin]) -> ((Hand, Choice)?, Outcome) {
   if spins.is_empty() { return (none, outcome_of(tokens)) }
 
-  var correction: (Hand, Kind)? = none
-  var best = best_move(spun(tokens, spins[0]), spins[1..]).1
+  var choices = Kind.all.map(kind => Choice.fresh(kind))
+  for at in 0..spares.size { choices.push(:spare(at)) }
+
+  var correction: (Hand, Choice)? = none
+  var best = best_move(spun(tokens, spins[0]), spares, spins[1..]).1
+  var left_over = List<Token>()  // Reused, since there are half a million plans.
   for hand in Hand.all {
-    for kind in Kind.all {
+    for choice in choices {
+      left_over.clear()
+      left_over.extend(spares)
+      left_over.push(tokens[Int(hand)])
+      incoming = match choice {
+        :fresh(kind) => Token { kind, cheer: 0 }
+        :spare(at) => left_over.swap_remove(at)
+      }
+
       var corrected = tokens
-      corrected[Int(hand)] = landed(Token { kind, cheer: 0 }, hand)
-      outcome = best_move(spun(corrected, spins[0]), spins[1..]).1
+      corrected[Int(hand)] = landed(incoming, hand)
+      outcome = best_move(spun(corrected, spins[0]), left_over, spins[1..]).1
       if outcome > best {
         best = outcome
-        correction = (hand, kind)
+        correction = (hand, choice)
       }
     }
   }

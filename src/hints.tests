@@ -8,8 +8,13 @@ fn follow_hints(take walk: Walk) -> Ending {
   while not walk.is_over() {
     hint = find(walk)
     foretold.push(hint.ending)
-    if hint.correction is some((hand, kind)) {
-      walk.correct(hand, said("hint {walk.passed}", kind))
+    match hint.correction {
+      some((hand, :new_words(kind))) => walk.correct(hand, said("hint {walk.passed}", kind))
+      some((hand, :old_words(words))) => {
+        if walk.ogre.hand_with(words.key) is not none { panic("it's holding those words") }
+        walk.correct(hand, walk.ogre.recall(words.key) else panic("it never held those words"))
+      }
+      none => {}
     }
 
     walk.cross()

@@ -70,6 +70,12 @@ pub fn Ogre.recall(self, key: Str) -> Memory? {
   if @hand_with(key) is some(hand) { @holding(hand) } else { @put_down.get(key) }
 }
 
+// Returns all that it remembers but isn't holding, which is what may be said again.
+pub fn Ogre.spare_answers(self) -> List<Memory> {
+  // Words that have been said again are still in `put_down`, with their old feelings.
+  @put_down.values().filter(memory => @hand_with(memory.phrase.key) is none)
+}
+
 // Returns how far fondness outweighs grudges, over the four answers that it holds.
 pub fn Ogre.cheer(self) -> Int { @held.sum(memory => memory.cheer()) }
 

@@ -137,10 +137,10 @@ pub fn advice(hint: Hint) -> Text {
     "I doubt we can cheer him up in time, but he can still go."
   }
 
-  move = if hint.correction is some((hand, kind)) {
-    "Put {suggestion(kind)} in his {hand.label} hand."
-  } else {
-    "Just walk on for now."
+  move = match hint.correction {
+    some((hand, :new_words(kind))) => "Put {suggestion(kind)} in his {hand.label} hand."
+    some((hand, :old_words(phrase))) => "Put \"{phrase.words}\" in his {hand.label} hand."
+    none => "Just walk on for now."
   }
 
   "Kadek counts on his fingers, and whispers. \"{outlook} {move}\""

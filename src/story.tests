@@ -75,7 +75,7 @@ test "a hint names its own hand and sort of thing" {
     (:far, "somewhere new and far away"),
   )
 
-  hint = Hint { correction: (hand, kind), ending: :leaves_happily }
+  hint = Hint { correction: (hand, :new_words(kind)), ending: :leaves_happily }
   expect advice(hint).ends_with("smiling. Put {sort} in his {label} hand.\"")
 }
 

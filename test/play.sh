@@ -32,6 +32,7 @@ while IFS= read -r line; do
       case $advice in
         '') echo hint ;;
         *'Just walk on'*) echo ;;
+        *'Put "'*) echo "$advice" | sed 's/.*Put "\(.*\)" in his \([A-Z]*\) hand.*/\2 \1/' ;;
         *)
           turn=$((turn + 1))
           hand=$(echo "$advice" | sed 's/.*in his \([A-Z]*\) hand.*/\1/')
