@@ -55,3 +55,5 @@
 - Hints are free, and count words that were put down, with their feelings. When Kadek advises such
   words, he quotes them and names the hand. He gives up on a happy ending only when no corrections
   can reach one. A hint comes within a second.
+- If old words would be misread after their hand, as in `home in a pickle`, the hint also gives a
+  line to type, with the words in square brackets.

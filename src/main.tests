@@ -343,6 +343,13 @@ test "a hint brings back an old favourite" with scenarios {
   ])
 }
 
+test "a hint says how to type an old favourite that would be misread" with scenarios {
+  supper = each("in a pickle", "rice (food)", "'rice?'")
+  opening = honest_answers.replace("fried bananas", supper)
+  printed = play("{opening}\n\n\nsupper Mars\nhint\nhome [{supper}]\n")
+  expect has_in_order(printed, ["type: home [{supper}]", "MISSED", "YOU WIN"])
+}
+
 test "a hint still gives up when the words that were put down can't win either" with scenarios {
   expect play_from_first_crossroads("\n\nname my uncle\nhint\n").contains("I doubt we can cheer")
 }

@@ -124,6 +124,12 @@ fn move_in(line: Str) -> Move {
   :unclear
 }
 
+// Returns true if typing the hand and then these words would put just them in it. That fails for
+// "home in a pickle", and for words that end like a sort or a question.
+pub fn can_be_typed_plainly(hand: Hand, words: Phrase) -> Bool {
+  read_move("{hand.name} {words.words}") is :correct(_, some(said)) and said.phrase.key == words.key
+}
+
 // Drops the sign in "home = Mars" or the "to" in "change home to Mars", but not in "name To Lam".
 fn without_joiner(words: [Text], is_change: Bool) -> [Text] {
   if words is ["=" | ":" | "-" | "–" | "—" | "->", ..] { return words[1..] }

@@ -4,6 +4,7 @@ import ./hints { Hint }
 import ./memory { Kind, Memory }
 import ./ogre { Ogre }
 import ./phrase { Phrase }
+import ./replies
 import ./route { Crossroads, crossroads_count }
 import ./voice { Remark }
 import ./walk { Ending }
@@ -139,11 +140,19 @@ pub fn advice(hint: Hint) -> Text {
 
   move = match hint.correction {
     some((hand, :new_words(kind))) => "Put {suggestion(kind)} in his {hand.label} hand."
-    some((hand, :old_words(phrase))) => "Put \"{phrase.words}\" in his {hand.label} hand."
+    some((hand, :old_words(phrase))) => bring_back(hand, phrase)
     none => "Just walk on for now."
   }
 
   "Kadek counts on his fingers, and whispers. \"{outlook} {move}\""
+}
+
+fn bring_back(hand: Hand, phrase: Phrase) -> Text {
+  move = "Put \"{phrase.words}\" in his {hand.label} hand."
+  if replies.can_be_typed_plainly(hand, phrase) { return move }
+
+  // Square brackets make no new words, and nothing inside them is taken for part of the sentence.
+  "{move} So that he hears it all, type: {hand.name} [{phrase.words}]"
 }
 
 table scenery(crossroads: Crossroads) -> Str {

@@ -1,5 +1,4 @@
-import ./replies
-import ./samples { said, susans_ogre }
+import ./samples { phrase_of, said, susans_ogre }
 
 // Returns the hands that a text names after `lead`, up to the end of that sentence.
 fn hands_named_after(text: Str, lead: Str) -> List<Hand> {
@@ -77,6 +76,24 @@ test "a hint names its own hand and sort of thing" {
 
   hint = Hint { correction: (hand, :new_words(kind)), ending: :leaves_happily }
   expect advice(hint).ends_with("smiling. Put {sort} in his {label} hand.\"")
+}
+
+test "typing old words as a hint gives them brings back just those words" (middle: Text) {
+  for start in ["", "in ", "of ", "I am ", "it's ", "- is ", "\"on\" "] {
+    for end in ["", " for supper", " (far)", " \"who?\"", " 'why?'"] {
+      words = phrase_of("{start}X {middle} X{end}")
+      for hand in Hand.all {
+        told = advice(Hint { correction: (hand, :old_words(words)), ending: :leaves_happily })
+        expect told.contains("Put \"{words.words}\" in his {hand.label} hand.")
+        plainly = "{hand.name} {words.words}"
+        line = told.cut_text("hears it all, type: ").1 else plainly
+        expect replies.read_move(line) is :correct(named, some(heard))
+          and named == hand
+          and heard.phrase.key == words.key
+          and heard.sort is none
+      }
+    }
+  }
 }
 
 test "a hint with no correction says to walk on" {
