@@ -310,6 +310,14 @@ test "a zero-width space doesn't shed a grudge" with scenarios {
   expect play_from_first_crossroads("fear wasps\nname Susan\u{200b}\n").contains("kept the grudge")
 }
 
+test "a refusal says which hand holds the words, and I still have my correction" with scenarios {
+  expect has_in_order(play_from_first_crossroads("my name is Susan\nname Mars\n"), [
+    "already holding \"Susan\" in my FEAR hand.",
+    "Crossroads 2",
+    "| FEAR + x far away Mars |",
+  ])
+}
+
 test "backticks don't get the same words into a second hand" with scenarios {
   expect play_from_first_crossroads("name `Susan`\n").contains("already holding")
 }
