@@ -425,6 +425,26 @@ test "new words are the sort that I say, and words that it has held keep theirs"
   })
 }
 
+test "every refusal names the hand that holds the words, before the walk and on it" with scenarios {
+  answers = [(Hand.name, Saying.susan), (:supper, :bananas), (:fear, :geese), (:home, :house)]
+  scenarios.run(main, autostart: false, () => {
+    var referee = Referee(1)
+    for at, (hand, saying) in answers {
+      for (_, earlier) in answers[..at] { expect not referee.introduce(hand, earlier) }
+      expect referee.introduce(hand, saying)
+    }
+
+    referee.set_off()
+    while not referee.is_over() {
+      for hand in Hand.all {
+        for (_, held) in answers { referee.correct(hand, held) }
+      }
+
+      referee.walk_on()
+    }
+  })
+}
+
 fn pick<T: Copy>(edit rng: random.Rng, choices: [T]) -> T { choices[rng.below(choices.size)] }
 
 // What to say if the ogre asks what the words are. None takes them back.

@@ -136,8 +136,9 @@ fn Referee.hand_with(self, saying: Saying) -> Hand? {
   ring.first_where(hand => @held.get(hand)?.saying == saying)
 }
 
-fn Referee.hear_refusal(edit self, words: Str) {
-  expect @speech("suspicious").starts_with("I'm already holding \"{words}\".")
+fn Referee.hear_refusal(edit self, words: Str, holder: Hand) {
+  expect @speech("suspicious")
+    .starts_with("I'm already holding \"{words}\" in my {label(holder)} hand.")
 }
 
 // Returns what the ogre takes new words for. If it has to ask, it's `told`, or they're taken back.
@@ -152,8 +153,8 @@ fn Referee.identify(edit self, saying: Saying, told: Kind?) -> Kind? {
 // Answers one of the four opening questions. Returns false if it has to be asked again.
 pub fn Referee.introduce(edit self, hand: Hand, saying: Saying, told: Kind? = none) -> Bool {
   @answer_question(hand, saying.words)
-  if @hand_with(saying) is not none {
-    @hear_refusal(saying.words)
+  if @hand_with(saying) is some(holder) {
+    @hear_refusal(saying.words, holder)
     return false
   }
 
@@ -203,7 +204,7 @@ pub fn Referee.correct(
   brackets = if sort is some(kind) { " ({kind.name})" } else { "" }
   if @hand_with(saying) is some(holder) {
     @move("{hand.name} {saying.words.upper_ascii()}{brackets}")
-    @hear_refusal(saying.words.upper_ascii())
+    @hear_refusal(saying.words.upper_ascii(), holder)
     _ = @disputes_sort(@holding(holder), sort)
     return
   }
