@@ -28,7 +28,7 @@
 - Happy means more fondness than grudges. An ogre that lives far away but isn't happy still leaves,
   in a huff, and that isn't a win.
 - The ring is NAME, FEAR, SUPPER, HOME, though the opening questions come in the spec's order.
-- A correction never swaps hands, and no words are held twice.
+- A correction never swaps hands, and no words are held twice. A refusal says which hand holds them.
 - The first correction comes after the first spin, so there are four in all.
 - A route's spins never add up to whole turns, so the first home never ends up back in HOME.
 - Every answer is someone, food, a fright, nearby or far away. Unless I say which, the ogre guesses

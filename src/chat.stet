@@ -17,6 +17,8 @@ import ./walk { Walk }
 // The player has quit, or the input has ended.
 type PlayerLeft {}
 
+const question_order: [Hand; 4] = [:name, :supper, :fear, :home]
+
 pub fn play(seed: Int) {
   // There's one walk, so the route and the feelings can't be lost by starting another.
   claim Walk.new.calls.size <= 1
@@ -81,7 +83,7 @@ fn interview(edit voice: Voice) -> Ogre {
 
   speak(story.greeting())
   var answers = List<Memory>()
-  for hand in [Hand.name, :supper, :fear, :home] {
+  for hand in question_order {
     answer = first_answer(hand, answers)
     speak(voice.react(hand, answer))
     answers.push(answer)
@@ -105,8 +107,8 @@ fn first_answer(hand: Hand, earlier: [Memory]) -> Memory {
 
   loop {
     phrase = ask_about(hand) else continue
-    if earlier.any(answer => answer.phrase.key == phrase.key) {
-      speak(story.already_holding(phrase))
+    if earlier.find_where(answer => answer.phrase.key == phrase.key) is some(at) {
+      speak(story.already_holding(phrase, question_order[at]))
       continue
     }
 
@@ -252,6 +254,10 @@ fn understand(ogre: Ogre, words: NewWords) -> Memory? {
           and kind == said.kind))
   }
 
+  // A refusal names the hand that really holds the words, or the sort that they really are.
+  claim before story.already_holding(_, hand) { ogre.holding(hand).phrase.key == key }
+  claim before story.knows_better(memory) { ogre.recall(key) == memory }
+
   // Once it's told the sort, it neither guesses nor asks.
   claim if words.sort is not none { identify never called }
 
@@ -261,7 +267,7 @@ fn understand(ogre: Ogre, words: NewWords) -> Memory? {
 
   holder = ogre.hand_with(phrase.key)
   is_disputed = words.sort is some(sort) and sort != known.kind
-  if holder is not none { speak(story.already_holding(phrase)) }
+  if holder is some(hand) { speak(story.already_holding(phrase, hand)) }
   if is_disputed { speak(story.knows_better(known)) }
   if holder is not none or is_disputed { return none }
 

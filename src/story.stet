@@ -41,10 +41,11 @@ pub fn question(hand: Hand) -> Remark {
   Remark { manner: "opening its {hand.label} hand", speech: question_text(hand) }
 }
 
-pub fn already_holding(phrase: Phrase) -> Remark {
+pub fn already_holding(phrase: Phrase, hand: Hand) -> Remark {
   Remark {
     manner: "suspicious",
-    speech: "I'm already holding \"{phrase.words}\". Are you trying to muddle me? Something else!",
+    speech: "I'm already holding \"{phrase.words}\" in my {hand.label} hand. Are you trying to "
+      + "muddle me? Something else!",
   }
 }
 
