@@ -318,6 +318,16 @@ test "a refusal says which hand holds the words, and I still have my correction"
   ])
 }
 
+test "Washington D.C. keeps its last dot, and is the same words without it" with scenarios {
+  printed = play_from_first_crossroads("home Washington D.C. (far)\nsupper washington d.c\n")
+  expect not printed.contains("D.C..")
+  expect has_in_order(printed, [
+    "Crossroads 2",
+    "| NAME + . far away Washington D.C. |",
+    "already holding \"washington d.c\" in my NAME hand.",
+  ])
+}
+
 test "backticks don't get the same words into a second hand" with scenarios {
   expect play_from_first_crossroads("name `Susan`\n").contains("already holding")
 }
