@@ -388,6 +388,24 @@ test "these parades announce all 183 routes" with scenarios {
   })
 }
 
+test "on every route, initials have just one last dot wherever they're said" with scenarios {
+  parade = each(parades)
+  var rng = random.new(parade), input = "A.Z.\nA.Z.\nB.Z.\nC.Z.\nD.Z.\nfar\n\n\n"
+  for words in ["E.Z.", "F.Z.", "A.Z.", "G.Z."] {
+    input += "hint\n?\n{pick(edit rng, Hand.all).name} {words} ({pick(edit rng, Kind.all).name})\n"
+  }
+
+  scenarios.run(main, autostart: false, () => {
+    games = [input, input.replace(".Z.", ".Z")].map(typed => {
+      run_command("--parade {parade}", input: typed).stdout.words().list().join(" ")
+    })
+
+    // It's the same game without the last dots, except that each stands in for any full stop.
+    unstopped = games[1].replace(".Z.", ".Z").replace(".Z\".", ".Z\"")
+    expect games[0] == unstopped.replace(".Z", ".Z.")
+  })
+}
+
 fn referee_at_first_crossroads(parade: Int) -> Referee {
   var referee = Referee(parade)
   expect referee.introduce(:name, :susan) and referee.introduce(:supper, :bananas)

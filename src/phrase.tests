@@ -25,6 +25,27 @@ test "any line is a question if it ends in ?, before spaces, ! and quotation mar
   for tail in [".", ")", " no", " (far)"] { expect not is_question("{line}?{tail}") }
 }
 
+test "words that end in two or more initials keep the last dot, and don't depend on it" {
+  start = each("", "Washington ", "Washington,", "the \"real\" ", "5")
+  undotted = start + each("D.C", "a.m", "U.S.S.R", "J. R. R", "É.U", "U.E\u{301}", "С.Ш.А")
+  for tail in ["", " ", "!", "?", ",", ".", ".."] {
+    expect phrase("{undotted}.{tail}").words == "{undotted}."
+  }
+
+  expect phrase(undotted + each("", "!", " .")).words == undotted
+  expect phrase("{undotted}.").key == phrase(undotted).key
+}
+
+test "initials keep a dot that's inside the quotation marks around an answer" {
+  expect phrase("“the U.K.”").words == "the U.K."
+  expect phrase("“the U.K”.").words == "the U.K"
+}
+
+test "any other last dot only ends the sentence" {
+  words = each("X", "Plan B", "A B", "Ph.D", "St. X", "1.2", "A.1", "A.BC", "A..B")
+  expect phrase("{words}.").words == words
+}
+
 test "punctuation alone is no answer" {
   expect Phrase.of(split_words(each("", "   ", "?", "... !", "-", "…", ":)"))) is none
 }

@@ -6,6 +6,13 @@ test "every retort mentions the player's words" {
   expect lines.size >= 3 and lines.all(line => line.contains("Xyzzy"))
 }
 
+test "no retort drops or doubles the last dot of initials" {
+  words = each("D.C.", "the \"D.C.\"", "'D.C.'")
+  for line in retorts.about(each(Hand.all), each(Kind.all), phrase_of(words)) {
+    expect line.contains(words[1..]) and not line.contains("{words[1..]}.")
+  }
+}
+
 test "it has the spec's jokes" {
   expect retorts.about(:name, :food, phrase_of("fried bananas"))[0].contains("Fried Bananas")
   expect retorts.about(:fear, :near, phrase_of("my house"))[0].contains("terrified of your house")
