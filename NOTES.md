@@ -43,6 +43,9 @@
 - Answers that differ only in case, outer punctuation, invisible characters or a leading article are
   the same words. The ogre refuses words that it's already holding, and punctuation alone is no
   answer. `+`, `$` and emoji aren't punctuation, so C++ isn't C, but C# is.
+- Words that end in two or more single letters, each followed by a dot, keep the last dot, as in
+  D.C. or J. R. R. They're the same words without it. The ogre adds no full stop after that dot,
+  even outside a quotation mark.
 - The ogre says words back from its own side, with no grammar, so "you" always becomes "me".
 - Replaced words don't count toward the ending unless they're said again.
 - Besides an empty line, `walk`, `walk on`, `go`, `go on`, `next`, `pass`, `skip`, `spin`, `ok` and

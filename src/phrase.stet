@@ -48,11 +48,37 @@ pub fn before_question_mark(line: Str) -> Str? {
   if marks.has('?') { asked } else { none }
 }
 
-// A quotation mark at either end stays if there's one inside that may be its partner.
-fn unpadded(text: Str) -> Str {
-  inside = unicode.trim_where(text, is_padding)
-  if not inside.char_list().any(is_double_quote) { return inside }
-  unicode.trim_where(text, c => is_padding(c) and not is_double_quote(c))
+// A quotation mark at either end stays if there's one inside that may be its partner, and so does
+// the last dot of "D.C.".
+fn unpadded(text: Str) -> Text {
+  keeps_quotes = unicode.trim_where(text, is_padding).char_list().any(is_double_quote)
+  (_, rest) = unicode.split_prefix_where(text, c => is_dropped(c, keeps_quotes))
+  (words, tail) = unicode.split_suffix_where(rest, c => is_dropped(c, keeps_quotes))
+  if tail.starts_with(".") and ends_in_initials("{words}.") { "{words}." } else { words }
+}
+
+fn is_dropped(c: Char, keeps_quotes: Bool) -> Bool {
+  is_padding(c) and not (keeps_quotes and is_double_quote(c))
+}
+
+// Returns true if the text ends in two or more single letters, each followed by a dot.
+fn ends_in_initials(text: Str) -> Bool {
+  before_initial(text) is some(rest) and before_initial(rest.trim_end()) is not none
+}
+
+// Returns none unless the text ends in a single letter, with any accents, and a dot.
+fn before_initial(text: Str) -> Str? {
+  (rest, word) = unicode.split_suffix_where(try text.strip_suffix("."), c => {
+    unicode.is_letter(c) or unicode.category(c).label.starts_with("M")
+  })
+
+  if word.char_list().count(unicode.is_letter) == 1 { rest } else { none }
+}
+
+// Ends a sentence with these words, which may be quoted. The last dot of "D.C." serves for both.
+pub fn with_stop(words: Str) -> Text {
+  has_stop = ends_in_initials(unicode.trim_where(visible(words), is_quotation_mark))
+  if has_stop { words } else { "{words}." }
 }
 
 // This is wider than the padding. Brackets and apostrophes are quoted back, but make no new words.

@@ -3,7 +3,7 @@ import ./hands { Hand, Spin }
 import ./hints { Hint }
 import ./memory { Kind, Memory }
 import ./ogre { Ogre }
-import ./phrase { Phrase }
+import ./phrase { Phrase, with_stop }
 import ./replies
 import ./route { Crossroads, crossroads_count }
 import ./voice { Remark }
@@ -58,9 +58,10 @@ pub fn knows_better(known: Memory) -> Remark {
 }
 
 pub fn never_heard_of(phrase: Phrase) -> Remark {
+  words = "\"{phrase.words}\""
   Remark {
     manner: "bluffing",
-    speech: "Ah yes, \"{phrase.words}\". I know all about that. But remind me, for the bearers' "
+    speech: "Ah yes, {with_stop(words)} I know all about that. But remind me, for the bearers' "
       + "sake, what sort of thing it is.",
   }
 }
@@ -180,17 +181,17 @@ pub fn last_words(ending: Ending, ogre: Ogre) -> Remark {
     :leaves_happily => Remark {
       manner: "beaming",
       speech: "Is that the time? It's a long way to {home}, and I've left {supper} on the stove. "
-        + "Goodbye, dear {name}! Watch out for {fear}. I shall remember tonight EXACTLY.",
+        + "Goodbye, dear {name}! Watch out for {with_stop(fear)} I shall remember tonight EXACTLY.",
     }
     :leaves_in_a_huff => Remark {
       manner: "nose in the air",
       speech: "I am going home to {home}, {name}, where I am appreciated. I shall take {supper} "
-        + "with me. You may keep {fear}. Do not wave.",
+        + "with me. You may keep {with_stop(fear)} Do not wave.",
     }
     :stays => Remark {
       manner: "settling in",
       speech: "Leave? Whatever for? My home is {home}, and that's no distance at all. Wake me "
-        + "when you've cooked {supper}, {name}. And check under me for {fear}.",
+        + "when you've cooked {supper}, {with_stop(name)} And check under me for {with_stop(fear)}",
     }
   }
 }

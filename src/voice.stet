@@ -3,6 +3,7 @@ import random
 import ./hands { Hand }
 import ./memory { Memory, Mood, reaction }
 import ./ogre { Ogre }
+import ./phrase { with_stop }
 import ./retorts
 
 // How the ogre says a line, and what it says.
@@ -74,11 +75,13 @@ pub fn Voice.quote(edit self, hand: Hand, memory: Memory) -> Remark {
   asked = question_it_recalls(hand)
   words = "\"{memory.phrase.words}\""
   speech = @pick("quote", [
-    "Don't give me that look! I asked {asked}, and you said {words}. Your very words!",
-    "I asked you {asked}. You looked me in the knee and said {words}. The drummers heard!",
+    "Don't give me that look! I asked {asked}, and you said {with_stop(words)} Your very words!",
+    "I asked you {asked}. You looked me in the knee and said {with_stop(words)} "
+      + "The drummers heard!",
     "Muddled? ME? {words}, you said, when I asked {asked}. I have it right here in my hand!",
     "You DID say so! I wondered aloud {asked}, and who piped up with {words}? You!",
-    "I quote: {words}. End of quote. That was you, telling me {asked}. Deny it if you dare!",
+    "I quote: {with_stop(words)} End of quote. That was you, telling me {asked}. "
+      + "Deny it if you dare!",
     "It's no use shaking your head. I asked {asked}. {words}, you said. You even did a gesture!",
   ])
 
@@ -105,7 +108,8 @@ pub fn Voice.small_talk(edit self, ogre: Ogre) -> Remark {
   speech = @pick("small talk", [
     "Speak up, {name}, I'm right above the gongs. Which hand? Name, fear, supper or home?",
     "Fascinating, {name}, but I've no hand free for it. Start with name, fear, supper or home.",
-    "You sound dizzy, {name}. Say name, fear, supper or home first, and then the new words.",
+    "You sound dizzy, {with_stop(name)} "
+      + "Say name, fear, supper or home first, and then the new words.",
   ])
 
   Remark { manner: "cupping an ear", speech }
@@ -116,10 +120,10 @@ fn Voice.brood(edit self, memory: Memory) -> Remark? {
   words = "\"{memory.phrase.words}\""
   if memory.cheer() <= -2 {
     speech = @pick("grudge", [
-      "And I have NOT forgiven {words}. I forget what for. That only makes it worse.",
-      "Whichever hand I open, there it is again: {words}. It knows what it did.",
+      "And I have NOT forgiven {with_stop(words)} I forget what for. That only makes it worse.",
+      "Whichever hand I open, there it is again: {with_stop(words)} It knows what it did.",
       "I'm not one to hold a grudge. I am holding {words}, which is different.",
-      "{words}. Hmph. I'd stamp my foot, if it weren't tied to a pole.",
+      "{with_stop(words)} Hmph. I'd stamp my foot, if it weren't tied to a pole.",
     ])
 
     return Remark { manner: "muttering", speech }
@@ -128,7 +132,7 @@ fn Voice.brood(edit self, memory: Memory) -> Remark? {
   if memory.cheer() < 2 { return none }
 
   speech = @pick("fondness", [
-    "Ah, {words}. We've been through so much together. I couldn't tell you what.",
+    "Ah, {with_stop(words)} We've been through so much together. I couldn't tell you what.",
     "Say {words} again. It makes my bamboo go all bendy.",
     "Of all the things I've ever held, {words} is my favourite. Don't tell the other hands.",
     "I'm going to have {words} painted on my tummy. In a heart.",
