@@ -168,6 +168,11 @@ fn offer_correction(edit walk: Walk, edit voice: Voice) {
 
   claim if walk.may_correct { identical(walk, old walk) }
 
+  // A question never ends the turn, either as the move or as the reply that finishes a correction.
+  claim if succeeds { last replies.read_move(line) returned _ and not is_question(line) }
+  claim if succeeds { was_told() }
+  claim before Walk.correct(_, _, _) { was_told() }
+
   // A correction goes into the hand that the player named, and no other hand changes.
   claim if not walk.may_correct {
     last replies.read_move returned :correct(named, _)
@@ -223,6 +228,9 @@ fn offer_correction(edit walk: Walk, edit voice: Voice) {
     }
   }
 }
+
+// The player's latest line wasn't a question.
+spec fn was_told() -> Bool { last ask returned line and not is_question(line) }
 
 // Returns none if the ogre is already holding the words, or knows them to be of another sort, or
 // the player takes them back.

@@ -72,6 +72,14 @@ pub fn Ogre.recall(self, key: Str) -> Memory? {
 
 // Returns all that it remembers but isn't holding, which is what may be said again.
 pub fn Ogre.spare_answers(self) -> List<Memory> {
+  claim every memory in result {
+    @hand_with(memory.phrase.key) is none and @recall(memory.phrase.key) == memory
+  }
+
+  claim every key: Text {
+    if @hand_with(key) is none and @recall(key) is some(memory) { result.has(memory) }
+  }
+
   // Words that have been said again are still in `put_down`, with their old feelings.
   @put_down.values().filter(memory => @hand_with(memory.phrase.key) is none)
 }

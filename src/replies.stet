@@ -1,7 +1,7 @@
 // Works out what the player means by a line.
 import ./hands { Hand }
 import ./memory { Kind }
-import ./phrase { Phrase, bare, before_question_mark, split_words }
+import ./phrase { Phrase, bare, before_question_mark, is_question, split_words }
 
 // What a correction puts in a hand, and the sort of thing that it is, if the player said.
 pub data NewWords { phrase: Phrase, sort: Kind? }
@@ -96,6 +96,8 @@ fn answer_in(hand: Hand, words: [Text]) -> Phrase? {
 }
 
 pub fn read_move(line: Str) -> Move {
+  claim if is_question(line) { result is :only_asking | :only_a_sort | :hint | :unclear }
+
   move = move_in(line)
   asked = before_question_mark(line) else return move
 

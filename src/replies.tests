@@ -172,7 +172,7 @@ test "any line can be read" (line: Text, hand: Hand) {
   move = read_move(typed)
   if move == :only_a_sort {
     expect spellings.any(((name, _)) => typed.lower_ascii().contains(name))
-  } else if phrase.is_question(typed) {
+  } else if is_question(typed) {
     expect move == :only_asking
   } else {
     expect move is :correct(named, _) and named == hand
