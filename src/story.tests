@@ -84,9 +84,11 @@ test "typing old words as a hint gives them brings back just those words" (middl
       words = phrase_of("{start}X {middle} X{end}")
       for hand in Hand.all {
         told = advice(Hint { correction: (hand, :old_words(words)), ending: :leaves_happily })
-        expect told.contains("Put \"{words.words}\" in his {hand.label} hand.")
+        (_, some(rest)) = told.cut_text("Put \"{words.words}\" in his {hand.label} hand.")
+          else panic("it doesn't quote the words and name the hand")
+
         plainly = "{hand.name} {words.words}"
-        line = told.cut_text("hears it all, type: ").1 else plainly
+        line = rest.cut_text("hears it all, type: ").1 else plainly
         expect replies.read_move(line) is :correct(named, some(heard))
           and named == hand
           and heard.phrase.key == words.key
