@@ -58,3 +58,22 @@ expect_text 'YOU WIN'
 } | "$PROGRAM" --parade 1 > out
 expect_text 'The ogre stayed'
 if grep -q "$(printf '\033')" out; then echo "an escape code was printed"; exit 1; fi
+
+# Very long words are put down, and said again: as a question, as the wrong sort, and as their own.
+honks=$(yes honk | head -n 50000 | tr '\n' ' ')
+printf '%s\n' Susan "$honks D.C." geese 'my house' '' '' '' 'supper Mars' hint \
+  "home $honks D.C.?" "home $honks D.C. (far)" "home $honks D.C. (food)" |
+  "$PROGRAM" --parade 1 > out
+expect_text 'send him off smiling'
+expect_text 'without the question mark'
+expect_text 'OGRE (firmly)'
+expect_text 'YOU WIN'
+
+# The first crossroads has the longest search, and twenty hints there take under a second each.
+started=$(date +%s)
+{
+  printf '%s\n' Susan 'fried bananas' geese 'my house' ''
+  yes hint | head -n 20
+} | "$PROGRAM" --parade 1 > out
+if [ "$(grep -c 'Kadek counts' out)" -ne 20 ]; then echo "a hint is missing"; exit 1; fi
+if [ $(($(date +%s) - started)) -ge 20 ]; then echo "the hints are too slow"; exit 1; fi
