@@ -169,7 +169,10 @@ fn offer_correction(edit walk: Walk, edit voice: Voice) {
   claim if walk.may_correct { identical(walk, old walk) }
 
   // A question never ends the turn, either as the move or as the reply that finishes a correction.
-  claim if succeeds { last replies.read_move(line) returned _ and not is_question(line) }
+  claim if succeeds {
+    last replies.read_move(line) returned _ and not is_question(line)
+  }
+
   claim if succeeds { was_told() }
   claim before Walk.correct(_, _, _) { was_told() }
 
