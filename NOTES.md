@@ -2,11 +2,11 @@
 
 ## Open questions about the spec
 
-- **Is a correction that takes several lines all "between spins"?** We take it that it is, since a
-  question must never end my turn. So `home?` doesn't start one, and `Mars?` or `far?` doesn't
-  finish one: the game says to drop the question mark, and asks again. The "other prompts" that
-  ignore a question mark are those before the first spin.
-- **Should `quit?` quit?** It does, at every prompt, since it neither corrects nor walks on.
+- **What becomes of talk at a follow-up prompt?** We take "no talk" to mean that the line is read as
+  it always was. So after I've named only a hand, `look` or `why` is taken for my new words, and
+  `why?` is told to drop its question mark.
+- **Is a greeting dropped anywhere but the very first question?** No. When the ogre asks my name
+  again between spins, `Hi, I'm Tom` stays whole.
 
 ## Rules that must always hold
 
@@ -22,6 +22,11 @@
 8. A question between spins never changes an answer or a feeling, and never ends my turn.
 9. Words keep one sort for the whole game, whatever I put in brackets.
 10. If the game can still be won, following Kadek's hints from there wins it.
+11. Talk is free: leave it all out of a game, and every real board, every hint and the ending are
+    the same.
+12. If I make the move that I tried with `what if`, and then only walk on, I get exactly the board
+    and ending that Kadek showed.
+13. The story of any words adds up to exactly their fondness and grudges.
 
 ## Other rules that a player would notice
 
@@ -52,11 +57,32 @@
   `okay` walk on. Any line but a command sets off for the first crossroads.
 - A line is a question if it ends in `?`, ignoring any spaces, `!`, quotation marks and invisible
   characters after that. If it would otherwise correct or walk on, I'm told to say it without the
-  question mark.
+  question mark. That goes for the ogre's follow-up prompts between spins too. But where I'm offered
+  a correction, a hand's name with the mark, such as `home?`, asks about that hand.
 - `help`, `rules`, `quit`, `exit`, `bye` and `goodbye` are commands at every prompt, when they're
-  the whole line. Quitting, the end of the input and all three endings exit with 0.
+  the whole line, even as a question. Quitting, the end of the input and all three endings exit
+  with 0.
 - Hints are free, and count words that were put down, with their feelings. When Kadek advises such
   words, he quotes them and names the hand. He gives up on a happy ending only when no corrections
   can reach one. A hint comes within a second.
 - If old words would be misread after their hand, as in `home in a pickle`, the hint also gives a
   line to type, with the words in square brackets.
+- `scared of` and `frightened of` work wherever `afraid of` does.
+- At the first question, `hi`, `hello` or `hey` is dropped if `I'm`, `I am`, `it's`, `it is`,
+  `my name` or `call me` follows. `Hello Kitty` stays whole. Between spins, `I'm ...` corrects
+  nothing.
+- Talk works only where I'm offered a correction. Capitals and the question mark are optional, and
+  `what's` does for `what is`. Asked the same thing twice running, the ogre words it differently.
+- Asked about a hand, the ogre quotes what it holds now, in the mood that those words cause there.
+- `what about` gets the ogre's version, and then Kadek's: a line for each time that the words
+  arrived in a hand or were put down, and their totals. The ogre owns up to any fondness and any
+  grudge, whichever is greater. It bluffs about words that it never held, and Kadek says so, unless
+  they're a hand's name, when it answers for that hand.
+- A line that begins with the word `why`, even as `why's`, does the same for the held words with the
+  most grudges. Ties go to the first of NAME, FEAR, SUPPER, HOME. With no grudges in its hands, the
+  ogre boasts.
+- `what if` takes any one-line correction, or any way to walk on, with or without `I` before it.
+  Kadek gives the reasons if it would be refused, asks for brackets if the ogre would ask the sort,
+  and shows the form if the hand or the words are missing. New words stay new, and have no sort yet.
+- `hello`, `hi`, `thanks`, `thank you` and `sorry` are manners only as whole lines, and the reply
+  calls me by what's in NAME. The brush-off for any other line suggests something to ask.
