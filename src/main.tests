@@ -341,6 +341,15 @@ test "a fear may be given in the question's own words" with scenarios {
   expect printed.contains("a fright geese |")
 }
 
+test "it can be scared or frightened of things" with scenarios {
+  opening = "Susan\nrice\nyou should be scared of geese\nmy house\n\n"
+  expect has_in_order(play("{opening}you're frightened of spiders\n"), [
+    "a fright geese |",
+    "Crossroads 2",
+    "| SUPPER + . a fright spiders |",
+  ])
+}
+
 test "a hint names the hand that's bound for HOME, and costs nothing" with scenarios {
   expect has_in_order(play_from_first_crossroads("\n\nname rice\nhint\nfear Mars\n"), [
     "smiling. Put somewhere new and far away in his FEAR hand.",

@@ -22,8 +22,12 @@ const ways_to_change = "correct|change"
 const interjections = "no|actually|well|um|oh|{ways_to_change}"
 const ways_to_walk_on = "walk|walk on|go|go on|next|pass|skip|spin|ok|okay"
 
-const fear_openers = "your fear|you fear|you should fear|you are afraid of|you're afraid of|"
-  + "you should be afraid of|be afraid of|afraid of"
+const ways_to_be_afraid: List<Text> = ["afraid of", "scared of", "frightened of"]
+
+const fear_openers = "your fear|you fear|you should fear|"
+  + ways_to_be_afraid
+    .map(afraid => "you are {afraid}|you're {afraid}|you should be {afraid}|be {afraid}|{afraid}")
+    .join("|")
 
 // The beginnings of a sentence that say which hand it's about.
 table openers(hand: Hand) -> Str {

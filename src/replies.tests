@@ -91,6 +91,14 @@ test "whatever joins a hand to its new words, the correction has just those word
   expect read_move(start.replace("_", hand.name) + link + words) == correction(hand, words)
 }
 
+test "scared of and frightened of work wherever afraid of does" {
+  start = each("You are ", "you're ", "you should be ", "Be ", "")
+  line = "{start}{each("afraid", "scared", "FRIGHTENED")} of geese"
+  expect answer(:fear, line) == "geese"
+  expect read_correction(:fear, line)?.phrase == phrase_of("geese")
+  expect read_move(each("", "No, ") + line) == correction(:fear, "geese")
+}
+
 const spellings: List<(Text, Kind)> = [
   ("someone", :someone),
   ("food", :food),
