@@ -54,6 +54,12 @@ test "a name is always someone, but a known supper or fear is what it is" with s
   ])
 }
 
+test "I can say hello before my name" with scenarios {
+  (line, name) =
+    each(("Hi, I'm Tom", "Tom"), ("Hello! My name is Tom", "Tom"), ("Hello Kitty", "Hello Kitty"))
+  expect play("{line}\nrice\ngeese\nmy house\n\n").contains("| FEAR . x someone {name} |")
+}
+
 test "a nickname keeps both of its quotation marks" with scenarios {
   expect play("Dwayne \"The Rock\"\n").contains("Dwayne \"The Rock\"")
 }
@@ -231,7 +237,7 @@ test "one correction is followed at once by the next spin" with scenarios {
 }
 
 test "a line that the ogre can't use doesn't cost the correction" with scenarios {
-  wasted = each("nice tusks\n", "help\n", "name susan\n", "name\n\n", "name Zork\n\n")
+  wasted = each("nice tusks\n", "I'm here\n", "help\n", "name susan\n", "name\n\n", "name Zork\n\n")
   printed = play_from_first_crossroads("{wasted}name Mars\n")
   expect has_in_order(printed, ["Crossroads 2", "| FEAR + x far away Mars |"])
   expect not printed.contains("Crossroads 3")

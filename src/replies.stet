@@ -29,6 +29,9 @@ const fear_openers = "your fear|you fear|you should fear|"
     .map(afraid => "you are {afraid}|you're {afraid}|you should be {afraid}|be {afraid}|{afraid}")
     .join("|")
 
+const ways_to_say_who = "it is|it's|i am|i'm"
+const name_links = "is|{ways_to_say_who}"
+
 // The beginnings of a sentence that say which hand it's about.
 table openers(hand: Hand) -> Str {
   :name   => "my name|my name's|call me"
@@ -39,7 +42,7 @@ table openers(hand: Hand) -> Str {
 
 // What may come between those and the answer itself.
 table links(hand: Hand) -> Str {
-  :name   => "is|it is|it's|i am|i'm"
+  :name   => name_links
   :fear   => "is of|is|it is|it's|of"
   :supper => "is|it is|it's"
   :home   => "is in|is on|is at|is|it is|it's|in|on|at"
@@ -66,7 +69,16 @@ pub fn is_command(line: Str, command: Str) -> Bool { is_one_of(split_words(line)
 
 // Picks out the answer to a hand's question, such as "the Moon" from "You live on the Moon."
 pub fn read_answer(hand: Hand, line: Str) -> Phrase? {
-  answer_in(hand, without(split_words(line), openers(hand)))
+  words = split_words(line)
+  sentence = if hand == :name { without_greeting(words) } else { words[..] }
+  answer_in(hand, without(sentence, openers(hand)))
+}
+
+// Drops the greeting in "Hi, I'm Tom", but not in "Hello Kitty".
+fn without_greeting(words: [Text]) -> [Text] {
+  length = match_length(words, "hi|hello|hey") else return words
+  rest = without_joiner(words[length..], is_change: false)
+  if match_length(rest, "{openers(:name)}|{ways_to_say_who}") is none { words } else { rest }
 }
 
 // Like `read_answer`, but for a correction, which may end with a sort.

@@ -13,6 +13,22 @@ test "an answer may be bare, or a sentence" {
   expect answer(:home, each("on the Moon", "You live on the Moon.")) == "the Moon"
 }
 
+test "a greeting is dropped before any introduction" {
+  greeting = each("Hi, ", "hi ", "Hello! ", "HEY... ", "Hi - ")
+  introduction = each("I'm", "I’m", "i am", "it's", "It is", "My name is", "my name's", "call me")
+  expect answer(:name, "{greeting}{introduction} Tom") == "Tom"
+  expect answer(:name, "{greeting}{introduction} Hello Kitty") == "Hello Kitty"
+  expect answer(:name, "{greeting}{introduction}") is none
+}
+
+test "a greeting stays if no introduction follows, or it's another question" {
+  words = each("Hello Kitty", "Hi", "Hey, Jude", "Hello Is Anybody In", "Hiya, I'm Tom")
+  expect answer(:name, words) == words
+  expect answer(each(Hand.fear, :supper, :home), "Hi, it's Tom") == "Hi, it's Tom"
+  expect read_correction(:name, "Hi, I'm Tom")?.phrase == phrase_of("Hi, I'm Tom")
+  expect read_move("Hi, my name is Tom") == :unclear
+}
+
 test "an answer may begin with the name of its hand" {
   expect answer(:fear, "fear itself") == "fear itself"
 }
