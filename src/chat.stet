@@ -7,7 +7,7 @@ import ./lexicon
 import ./memory { Kind, Memory }
 import ./ogre { Ogre }
 import ./phrase { Phrase, is_question, split_words }
-import ./replies { NewWords }
+import ./replies { NewWords, Talk }
 import ./route { Crossroads }
 import ./screen
 import ./story
@@ -219,6 +219,7 @@ fn offer_correction(edit walk: Walk, edit voice: Voice) {
       :only_a_sort => narrate(story.only_a_sort)
       :only_asking => narrate(story.only_asking)
       :hint => narrate(story.advice(hints.find(walk)))
+      :talk(talk) => answer_talk(walk, talk, edit voice)
       :unclear => speak(voice.small_talk(walk.ogre))
       :correct(hand, typed) => {
         words = typed else ask_for_correction(hand) else continue
@@ -229,6 +230,14 @@ fn offer_correction(edit walk: Walk, edit voice: Voice) {
         return
       }
     }
+  }
+}
+
+// Talk is free, since this can only read the walk.
+fn answer_talk(walk: Walk, talk: Talk, edit voice: Voice) {
+  match talk {
+    :about_hand(hand) => speak(voice.tell(hand, walk.ogre.holding(hand)))
+    :look => show(screen.board(walk))
   }
 }
 

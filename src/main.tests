@@ -387,6 +387,37 @@ test "a hint still gives up when the words that were put down can't win either" 
   expect play_from_first_crossroads("\n\nname my uncle\nhint\n").contains("I doubt we can cheer")
 }
 
+// Plays these lines from the first crossroads, and returns what's printed in reply to each.
+fn replies_to(lines: [Text]) -> List<Text> {
+  turns = play_from_first_crossroads(lines.join("\n") + "\n").split_text("(Correct a hand").list()
+  turns[1..].map(turn => turn.cut(')').1 else panic("the prompt has no end"))
+}
+
+test "it answers for each hand, and I still have my correction" with scenarios {
+  heard = replies_to([
+    "Who am I?",
+    "what are you scared of",
+    "what's for supper?",
+    "home?",
+    "look",
+    "name Mars",
+  ])
+
+  expect has_in_order(heard[0], ["OGRE (giggling)", "\"my house\""])
+  expect has_in_order(heard[1], ["OGRE (sulking)", "\"Susan\""])
+  expect has_in_order(heard[2], ["OGRE (giggling)", "\"geese\""])
+  expect has_in_order(heard[3], ["OGRE (giggling)", "\"fried bananas\""])
+  expect heard[4].contains("Fondness 3, grudges 1.")
+  expect play_from_first_crossroads("").contains(heard[4])
+  expect has_in_order(heard[5], ["Crossroads 2", "| FEAR + x far away Mars |"])
+}
+
+test "its follow-up prompts take no talk" with scenarios {
+  printed = play_from_first_crossroads(each("name\n", "name Zork\n") + "home?\nlook\n")
+  expect printed.count("(Correct a hand") == 1 and printed.count("Fondness 3, grudges 1.") == 1
+  expect not has_in_order(printed, ["(Correct a hand", "fried bananas"])
+}
+
 fn first_parade_on_each_route() -> List<Int> {
   var first = Map<Route, Int>()
   for parade in 0..3000 { _ = first.get_or_insert(route.draw(parade), parade) }
@@ -501,11 +532,17 @@ fn answer_at_random(edit referee: Referee, edit rng: random.Rng, sayings: [Sayin
   referee.set_off()
 }
 
+fn talk_at_random(edit referee: Referee, edit rng: random.Rng) {
+  hand = pick(edit rng, Hand.all)
+  referee.take_detour(pick<Detour>(edit rng, [:ask_about_hand(hand), :look]))
+}
+
 // There are few sayings, so this often repeats words that the ogre is holding or has put down.
 fn play_at_random(parade: Int, seed: Int) -> Ending {
-  var referee = Referee(parade), rng = random.new(seed)
+  var referee = Referee(parade), rng = random.new(seed), chatter = random.stream(seed, 1)
   answer_at_random(edit referee, edit rng, Saying.all)
   while not referee.is_over() {
+    talk_at_random(edit referee, edit chatter)
     hand = pick(edit rng, Hand.all)
     match rng.below(8) {
       0 => referee.walk_on()

@@ -43,6 +43,14 @@ table question(hand: Hand) -> Str {
   :home   => "And where do I live?"
 }
 
+// An answer about a hand has to have one of these.
+table topic(hand: Hand) -> Str {
+  :name   => "You are|Your name"
+  :fear   => "afraid of|I fear"
+  :supper => "supper"
+  :home   => "My home|I live"
+}
+
 fn label(hand: Hand) -> Text { hand.name.upper_ascii() }
 
 // What a player may say, and what it names if the ogre knows it.
@@ -62,7 +70,7 @@ pub table Saying | words: Str      | kind: Kind? {
 }
 
 // Lines that mustn't cost the player anything.
-pub type Detour = small_talk | help | hint | no_answer(Hand)
+pub type Detour = small_talk | help | hint | no_answer(Hand) | ask_about_hand(Hand) | look
 
 data Answer { saying: Saying, kind: Kind, fondness: Size = 0, grudges: Size = 0 }
 
@@ -256,6 +264,17 @@ pub fn Referee.take_detour(edit self, detour: Detour) {
     :no_answer(hand) => {
       @move(hand.name)
       @answer_question(hand, "")
+    }
+    :ask_about_hand(hand) => {
+      @move("{hand.name}?")
+      answer = @holding(hand)
+      speech = @speech(manner_for(answer.kind, hand))
+      expect speech.contains(answer.quoted())
+        and topic(hand).split('|').any(sign => speech.contains(sign))
+    }
+    :look => {
+      @move("look")
+      expect @next() == @board()
     }
   }
 }

@@ -6,12 +6,16 @@ import ./phrase { Phrase, bare, before_question_mark, is_question, split_words }
 // What a correction puts in a hand, and the sort of thing that it is, if the player said.
 pub data NewWords { phrase: Phrase, sort: Kind? }
 
+// What the player may say between two spins, at no cost.
+pub type Talk = about_hand(Hand) | look
+
 // What the player may do between two spins.
 pub type Move =
   | walk_on
   | correct(Hand, NewWords?)  // with no words if only the hand was named
   | only_a_sort               // a hand and a sort, with no words between them
   | only_asking               // a question that would otherwise correct or walk on
+  | talk(Talk)
   | hint
   | unclear
 
@@ -112,7 +116,11 @@ fn answer_in(hand: Hand, words: [Text]) -> Phrase? {
 }
 
 pub fn read_move(line: Str) -> Move {
-  claim if is_question(line) { result is :only_asking | :only_a_sort | :hint | :unclear }
+  claim if is_question(line) {
+    result is :only_asking | :only_a_sort | :talk(_) | :hint | :unclear
+  }
+
+  if talk_in(line) is some(talk) { return :talk(talk) }
 
   move = move_in(line)
   asked = before_question_mark(line) else return move
@@ -140,6 +148,29 @@ fn move_in(line: Str) -> Move {
   }
 
   :unclear
+}
+
+fn talk_in(line: Str) -> Talk? {
+  sentence = plain_sentence(line)
+  if is_question(line) and Hand.from_name(sentence) is some(hand) { return :about_hand(hand) }
+
+  match sentence {
+    "what is my name" | "who am i" => :about_hand(:name)
+    "what is for supper" => :about_hand(:supper)
+    "where do you live" => :about_hand(:home)
+    "look" | "board" => :look
+    else => {
+      afraid = try sentence.strip_prefix("what are you ")
+      if ways_to_be_afraid.has(afraid) { :about_hand(:fear) } else { none }
+    }
+  }
+}
+
+// Returns a line's bare words, with "what's" spelled out.
+fn plain_sentence(line: Str) -> Text {
+  words = split_words(before_question_mark(line) else line).map(word => bare(word))
+  sentence = words.filter(word => not word.is_empty()).join(" ")
+  if sentence.strip_prefix("what's ") is some(rest) { "what is {rest}" } else { sentence }
 }
 
 // Returns true if typing the hand and then these words would put just them in it. That fails for

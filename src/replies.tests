@@ -183,6 +183,40 @@ test "talking back, or starting a correction and breaking off, never ends the tu
   expect read_move("{typed}?") == if read_move(typed) == :unclear { :unclear } else { :only_asking }
 }
 
+// Returns a line in any case, with or without a question mark.
+fn asked_any_way(line: Str) -> Text {
+  each("{line}", line.upper_ascii(), line.lower_ascii()) + each("", "?", " ?!", ".", "?'")
+}
+
+test "there are several ways to ask about a hand" {
+  (line, hand) = each(
+    ("What is my name", Hand.name),
+    ("What's my name", :name),
+    ("Who am I", :name),
+    ("What are you afraid of", :fear),
+    ("What are you scared of", :fear),
+    ("What are you frightened of", :fear),
+    ("What is for supper", :supper),
+    ("What’s for supper", :supper),
+    ("Where do you live", :home),
+  )
+
+  expect read_move(asked_any_way(line)) == :talk(:about_hand(hand))
+}
+
+test "a hand's name asks about it only with a question mark" {
+  hand = each(Hand.all)
+  name = each(hand.name, hand.label)
+  expect read_move(name + each("?", " ?", "?!", "?\"")) == :talk(:about_hand(hand))
+  expect read_move(name + each("", "!")) == :correct(hand, none)
+}
+
+test "look and board show the board, as whole lines" {
+  expect read_move(asked_any_way(each("Look", "Board"))) == :talk(:look)
+  expect read_move(each("look out", "what is my name again", "what are you")) == :unclear
+  expect read_move("name look") == correction(:name, "look")
+}
+
 test "a hint can be asked for" { expect read_move("Hint?") == :hint }
 
 test "a command has to be the whole line" {
@@ -196,6 +230,8 @@ test "any line can be read" (line: Text, hand: Hand) {
   move = read_move(typed)
   if move == :only_a_sort {
     expect spellings.any(((name, _)) => typed.lower_ascii().contains(name))
+  } else if move == :talk(:about_hand(hand)) {
+    expect is_question(typed) and Phrase.of(split_words(line)) is none
   } else if is_question(typed) {
     expect move == :only_asking
   } else {

@@ -14,7 +14,11 @@ pub type Voice { rng: random.Rng, next_line: Map<Text, Int> }
 pub fn Voice.new(seed: Int) -> Voice { Voice { rng: random.stream(seed, 1), next_line: Map() } }
 
 fn Voice.pick(edit self, topic: Str, lines: [Text]) -> Text {
-  first = @rng.below(lines.size)
+  @take_turn(topic, lines, first: @rng.below(lines.size))
+}
+
+// Talk calls this in place of `pick`, so that it doesn't even change what's said after a spin.
+fn Voice.take_turn(edit self, topic: Str, lines: [Text], first: Int = 0) -> Text {
   edit next = @next_line.get_or_insert(topic, first)
   line = lines[next]
   next = (next + 1) % lines.size
@@ -100,6 +104,55 @@ pub fn Voice.protest(edit self, hand: Hand, memory: Memory) -> Remark {
   ])
 
   Remark { manner: "indignant", speech }
+}
+
+// Answers a question about a hand, quite sure of what it finds there.
+pub fn Voice.tell(edit self, hand: Hand, memory: Memory) -> Remark {
+  mood = reaction(hand, memory.kind)
+  answer = @take_turn("tell {hand.name}", answers(hand, "\"{memory.phrase.words}\""))
+  aside = @take_turn("aside {mood.name}", asides(mood))
+  Remark { manner: manner(mood), speech: "{answer} {aside}" }
+}
+
+fn answers(hand: Hand, words: Str) -> List<Text> {
+  match hand {
+    :name => [
+      "You are {with_stop(words)} Fancy having to ask!",
+      "Your name is {with_stop(words)} You might write it on your sleeve.",
+    ]
+    :fear => [
+      "I am afraid of {with_stop(words)} It was your idea.",
+      "Come closer. The one thing that I fear is {with_stop(words)}",
+    ]
+    :supper => [
+      "I'm having {words} for supper. You drew up the menu yourself.",
+      "Tonight's supper is {with_stop(words)} I can smell it from here.",
+    ]
+    :home => [
+      "My home is {with_stop(words)} You gave me the address.",
+      "Where do I live? {words}, of course, and I have done all evening.",
+    ]
+  }
+}
+
+fn asides(mood: Mood) -> List<Text> {
+  match mood {
+    :sulk => [
+      "Hmph. Thank you SO much for reminding me.",
+      "I don't wish to discuss it. I wish to be seen not discussing it.",
+      "Other ogres don't have to put up with this.",
+    ]
+    :swagger => [
+      "Ask me a hard one!",
+      "What a memory! I sometimes frighten myself.",
+      "You may applaud. I would, but my hands are full.",
+    ]
+    :giggle => [
+      "Hee hee! It gets me every time.",
+      "Hee! Don't set me off, I'm only glued.",
+      "Hee hee hee. Ask me again, I liked saying it.",
+    ]
+  }
 }
 
 // Answers a line that it can't make anything of.

@@ -119,3 +119,12 @@ test "small talk addresses the player by what's in the NAME hand" (seed: Int) {
     expect voice.small_talk(ogre).speech.contains(", Fried Bananas")
   }
 }
+
+test "asked about a hand twice running, it quotes the words both times, and words it differently" {
+  var voice = Voice(1)
+  hand = each(Hand.all)
+  memory = said("my HOUSE", each(Kind.all))
+  heard = List.filled_by(7, _ => voice.tell(hand, memory).speech)
+  expect heard.all(speech => speech.contains("\"my HOUSE\""))
+  for at in 1..heard.size { expect heard[at] != heard[at - 1] }
+}
