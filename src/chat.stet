@@ -76,7 +76,7 @@ fn interview(edit voice: Voice) -> Ogre {
   claim if succeeds {
     every hand: Hand {
       any first_answer(asked, _) returned answer {
-        asked == hand and result.holding(hand) == answer.landed_in(hand)
+        asked == hand and result.holding(hand) == answer.landed_in(hand, :opening_question)
       }
     }
   }
@@ -103,7 +103,9 @@ fn first_answer(hand: Hand, earlier: [Memory]) -> Memory {
     last ask_about(asked) returned some(phrase) and asked == hand and result.phrase == phrase
   }
 
-  claim if succeeds { result.grudges == 0 and result.fondness == 0 }
+  claim if succeeds {
+    result.grudges == 0 and result.fondness == 0 and result.story.is_empty()
+  }
 
   loop {
     phrase = ask_about(hand) else continue
@@ -139,7 +141,7 @@ fn cross(edit walk: Walk, edit voice: Voice) {
   claim walk.may_correct == not walk.is_over()
   claim every hand: Hand {
     walk.ogre.holding(hand.after(announced))
-      == (old walk).ogre.holding(hand).landed_in(hand.after(announced))
+      == (old walk).ogre.holding(hand).landed_in(hand.after(announced), :crossroads(walk.passed))
   }
 
   // The ogre talks about its hands as the spin left them, and the board shows the same.
@@ -180,8 +182,10 @@ fn offer_correction(edit walk: Walk, edit voice: Voice) {
   claim if not walk.may_correct {
     last replies.read_move returned :correct(named, _)
       and last understand returned some(said)
-      and walk.ogre.holding(named)
-        == ((old walk).ogre.recall(said.phrase.key) else said).landed_in(named)
+      and walk.ogre.holding(named) == ((old walk).ogre.recall(said.phrase.key) else said).landed_in(
+        named,
+        :correction_after(walk.passed),
+      )
       and every other: Hand {
         other == named or walk.ogre.holding(other) == (old walk).ogre.holding(other)
       }

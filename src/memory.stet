@@ -27,32 +27,52 @@ pub table reaction(hand: Hand, kind: Kind) -> Mood {
   :home   | :someone or :fright => :sulk
 }
 
+// Crossroads are numbered from 1.
+pub type Occasion = opening_question | crossroads(Int) | correction_after(Int)
+
+// Something that happened to the words, and the hand in which it did.
+pub type Event = arrived(Occasion, Hand, Mood) | put_down(Occasion, Hand)
+
 pub type Memory {
   pub readonly phrase: Phrase,
   pub readonly kind: Kind,
   pub readonly grudges: Size = 0,
   pub readonly fondness: Size = 0,
+  pub readonly story: List<Event> = [],  // what really happened, oldest first
 }
+  // The story accounts for every feeling.
+  claim @grudges == @story.count(event => event is :arrived(_, _, :sulk))
+  claim @fondness == @story.count(event => event is :arrived(_, _, :giggle))
 
 pub fn Memory.new(take phrase: Phrase, kind: Kind) -> Memory {
   claim result.phrase == phrase and result.kind == kind
-  claim result.grudges == 0 and result.fondness == 0
+  claim result.grudges == 0 and result.fondness == 0 and result.story.is_empty()
 
   Memory { phrase, kind }
 }
 
 // A sulk leaves a grudge on the words and a giggle leaves fondness. A swagger leaves nothing, since
 // the ogre is only thinking of itself.
-pub fn Memory.landed_in(self, hand: Hand) -> Memory {
+pub fn Memory.landed_in(self, hand: Hand, occasion: Occasion) -> Memory {
   claim result.continues(self)
   claim result.grudges == @grudges + if reaction(hand, @kind) == :sulk { 1 } else { 0 }
   claim result.fondness == @fondness + if reaction(hand, @kind) == :giggle { 1 } else { 0 }
+  claim result.story == @story + [Event.arrived(occasion, hand, reaction(hand, @kind))]
 
-  match reaction(hand, @kind) {
-    :sulk => Memory { ..self, grudges: @grudges + 1 }
-    :giggle => Memory { ..self, fondness: @fondness + 1 }
-    :swagger => self
+  mood = reaction(hand, @kind)
+  story = @story + [Event.arrived(occasion, hand, mood)]
+  match mood {
+    :sulk => Memory { ..self, story, grudges: @grudges + 1 }
+    :giggle => Memory { ..self, story, fondness: @fondness + 1 }
+    :swagger => Memory { ..self, story }
   }
+}
+
+pub fn Memory.put_down_from(self, hand: Hand, occasion: Occasion) -> Memory {
+  claim result.continues(self) and result.grudges == @grudges and result.fondness == @fondness
+  claim result.story == @story + [Event.put_down(occasion, hand)]
+
+  Memory { ..self, story: @story + [Event.put_down(occasion, hand)] }
 }
 
 // These are the same words as before, and no feeling about them has been lost.

@@ -1,6 +1,6 @@
 // All that the ogre remembers: an answer in each hand, and those that it has been told to put down.
 import ./hands { Hand, Spin, for_each_hand }
-import ./memory { Memory }
+import ./memory { Memory, Occasion }
 
 pub type Ogre {
   held: [Memory; 4],            // in the order of Hand
@@ -24,10 +24,10 @@ pub fn Ogre.hearing(name: Memory, fear: Memory, supper: Memory, home: Memory) ->
   spec keys = [name.phrase.key, fear.phrase.key, supper.phrase.key, home.phrase.key]
   claim (result is not none) == every i in 0..4, j in 0..i { keys[i] != keys[j] }
   claim if result is some(ogre) {
-    ogre.holding(:name) == name.landed_in(:name)
-      and ogre.holding(:fear) == fear.landed_in(:fear)
-      and ogre.holding(:supper) == supper.landed_in(:supper)
-      and ogre.holding(:home) == home.landed_in(:home)
+    ogre.holding(:name) == name.landed_in(:name, :opening_question)
+      and ogre.holding(:fear) == fear.landed_in(:fear, :opening_question)
+      and ogre.holding(:supper) == supper.landed_in(:supper, :opening_question)
+      and ogre.holding(:home) == home.landed_in(:home, :opening_question)
   }
 
   // It remembers nothing that it wasn't told.
@@ -36,10 +36,10 @@ pub fn Ogre.hearing(name: Memory, fear: Memory, supper: Memory, home: Memory) ->
   }
 
   held = [
-    name.landed_in(:name),
-    fear.landed_in(:fear),
-    supper.landed_in(:supper),
-    home.landed_in(:home),
+    name.landed_in(:name, :opening_question),
+    fear.landed_in(:fear, :opening_question),
+    supper.landed_in(:supper, :opening_question),
+    home.landed_in(:home, :opening_question),
   ]
 
   for later in 1..4 {
@@ -87,25 +87,25 @@ pub fn Ogre.spare_answers(self) -> List<Memory> {
 // Returns how far fondness outweighs grudges, over the four answers that it holds.
 pub fn Ogre.cheer(self) -> Int { @held.sum(memory => memory.cheer()) }
 
-pub fn Ogre.spin(edit self, spin: Spin) {
+pub fn Ogre.spin(edit self, spin: Spin, occasion: Occasion) {
   // Each answer lands exactly `spin` hands along, and stirs the feeling that belongs there.
   claim every hand: Hand {
-    @holding(hand.after(spin)) == (old self).holding(hand).landed_in(hand.after(spin))
+    @holding(hand.after(spin)) == (old self).holding(hand).landed_in(hand.after(spin), occasion)
   }
 
-  @held = for_each_hand(hand => @holding(hand.before(spin)).landed_in(hand))
+  @held = for_each_hand(hand => @holding(hand.before(spin)).landed_in(hand, occasion))
 }
 
 // Puts new words in one hand. Words that it has heard before come back as it remembers them.
-pub fn Ogre.correct(edit self, hand: Hand, said: Memory) {
+pub fn Ogre.correct(edit self, hand: Hand, said: Memory, occasion: Occasion) {
   proved require @hand_with(said.phrase.key) is none
 
-  claim @holding(hand) == ((old self).recall(said.phrase.key) else said).landed_in(hand)
+  claim @holding(hand) == ((old self).recall(said.phrase.key) else said).landed_in(hand, occasion)
   claim every other: Hand {
     other == hand or @holding(other) == (old self).holding(other)
   }
 
-  incoming = (@put_down.get(said.phrase.key) else said).landed_in(hand)
+  incoming = (@put_down.get(said.phrase.key) else said).landed_in(hand, occasion)
   outgoing = replace(edit @held[Int(hand)], incoming)
-  @put_down[outgoing.phrase.key] = outgoing
+  @put_down[outgoing.phrase.key] = outgoing.put_down_from(hand, occasion)
 }

@@ -11,20 +11,20 @@ test "answers that fit their hands stir no feelings" {
 
 test "feelings travel with the words" {
   var ogre = susans_ogre()
-  ogre.spin(2)
+  ogre.spin(2, :crossroads(1))
   expect ogre.summary() == "fried bananas +1 -0, my house +0 -1, Susan +1 -0, geese +0 -1"
-  ogre.spin(1)
+  ogre.spin(1, :crossroads(2))
   expect ogre.summary() == "geese +1 -1, fried bananas +1 -1, my house +0 -2, Susan +1 -1"
   expect ogre.cheer() == -2
 }
 
 test "a grudge can't be washed off by taking the words back and saying them again" {
   var ogre = susans_ogre()
-  ogre.spin(2)
-  ogre.correct(:fear, said("wasps", :fright))
+  ogre.spin(2, :crossroads(1))
+  ogre.correct(:fear, said("wasps", :fright), :correction_after(1))
   expect ogre.cheer() == 1
 
-  ogre.correct(:name, said("MY HOUSE", :far))
+  ogre.correct(:name, said("MY HOUSE", :far), :correction_after(1))
   expect ogre.summary() == "my house +1 -1, wasps +0 -0, Susan +1 -0, geese +0 -1"
   expect ogre.holding(:name).kind == :near
 }

@@ -8,6 +8,12 @@ pub fn phrase_of(line: Str) -> Phrase { Phrase.of(split_words(line)) else panic(
 
 pub fn said(line: Str, kind: Kind) -> Memory { Memory(phrase_of(line), kind) }
 
+// Returns the memory after spins have carried it to each of these hands in turn.
+pub fn carried(take memory: Memory, hands: [Hand]) -> Memory {
+  for at, hand in hands { memory = memory.landed_in(hand, :crossroads(at + 1)) }
+  memory
+}
+
 // The ogre of the spec's example, before any spin.
 pub fn susans_ogre() -> Ogre {
   Ogre.hearing(

@@ -1,4 +1,4 @@
-import ./samples { phrase_of, said, susans_ogre }
+import ./samples { carried, phrase_of, said, susans_ogre }
 
 // Returns the hands that a text names after `lead`, up to the end of that sentence.
 fn hands_named_after(text: Str, lead: Str) -> List<Hand> {
@@ -57,10 +57,10 @@ test "its last words take each answer for what its hand holds" {
 
 test "it greets words that are said again with the feeling that it kept" {
   cake = said("my CAKE", :food)
-  expect heard_before(cake.landed_in(:fear)).speech
+  expect heard_before(carried(cake, [:fear])).speech
     == "\"my CAKE\" again? I put that down, but I kept the grudge."
-  expect heard_before(cake.landed_in(:name)).speech == "\"my CAKE\" again? Oh, I've MISSED that."
-  expect heard_before(cake.landed_in(:fear).landed_in(:name)).speech
+  expect heard_before(carried(cake, [:name])).speech == "\"my CAKE\" again? Oh, I've MISSED that."
+  expect heard_before(carried(cake, [:fear, :name])).speech
     == "\"my CAKE\" again? That rings a gong."
 }
 

@@ -1,5 +1,5 @@
 import ./memory { Kind }
-import ./samples { phrase_of, questions_recalled_in, said, susans_ogre }
+import ./samples { carried, phrase_of, questions_recalled_in, said, susans_ogre }
 
 test "every retort mentions the player's words" {
   lines = retorts.about(each(Hand.all), each(Kind.all), phrase_of("Xyzzy"))
@@ -76,14 +76,14 @@ test "every quote has the player's exact words, and the hand's question" (seed: 
 test "it broods only on a strong feeling" {
   var voice = Voice(1)
   cake = said("cake", :food)
-  expect voice.brood(cake.landed_in(each(Hand.all))) is none
-  expect voice.brood(cake.landed_in(:name).landed_in(:home))?.manner == "fondly"
-  expect voice.brood(cake.landed_in(:fear).landed_in(:fear))?.manner == "muttering"
+  expect voice.brood(carried(cake, [each(Hand.all)])) is none
+  expect voice.brood(carried(cake, [:name, :home]))?.manner == "fondly"
+  expect voice.brood(carried(cake, [:fear, :fear]))?.manner == "muttering"
 }
 
 test "after a spin it reacts to each hand, and quotes an answer that it sulks about" (seed: Int) {
   var voice = Voice(seed), ogre = susans_ogre()
-  ogre.spin(2)
+  ogre.spin(2, :crossroads(1))
   remarks = voice.take_stock(ogre)
   at = remarks.find_where(remark => remark.manner == "indignant") else panic("no quote")
   expect remarks.size == 5 and remarks[at - 1].manner == "sulking"
@@ -114,7 +114,7 @@ test "a protest that recalls a question recalls its own hand's" (seed: Int, hand
 
 test "small talk addresses the player by what's in the NAME hand" (seed: Int) {
   var voice = Voice(seed), ogre = susans_ogre()
-  ogre.spin(2)
+  ogre.spin(2, :crossroads(1))
   for _ in 0..3 {
     expect voice.small_talk(ogre).speech.contains(", Fried Bananas")
   }

@@ -1,6 +1,6 @@
 // The rules of the walk: when the ogre is spun, when it may be corrected, and how the night ends.
 import ./hands { Hand, Spin }
-import ./memory { Memory }
+import ./memory { Memory, Occasion }
 import ./ogre { Ogre }
 import ./route { Route, crossroads_count }
 
@@ -47,7 +47,7 @@ pub fn Walk.cross(edit self) {
   spec announced = (old @route)[old @passed]
   claim every hand: Hand {
     @ogre.holding(hand.after(announced))
-      == (old @ogre).holding(hand).landed_in(hand.after(announced))
+      == (old @ogre).holding(hand).landed_in(hand.after(announced), :crossroads(@passed))
   }
 
   // Words that it has put down stay just as they were.
@@ -58,7 +58,7 @@ pub fn Walk.cross(edit self) {
   claim @passed == old @passed + 1
   claim @may_correct == not @is_over()
 
-  @ogre.spin(@route[@passed])
+  @ogre.spin(@route[@passed], :crossroads(@passed + 1))
   @passed += 1
   @may_correct = @passed < crossroads_count
 }
@@ -74,12 +74,17 @@ pub fn Walk.correct(edit self, hand: Hand, said: Memory) {
   }
 
   // Words that are said again come back with their feelings, and the replaced ones keep theirs.
-  claim @ogre.holding(hand) == ((old @ogre).recall(said.phrase.key) else said).landed_in(hand)
+  spec now = Occasion.correction_after(old @passed)
+  spec replaced = (old @ogre).holding(hand)
+  claim @ogre.holding(hand) == ((old @ogre).recall(said.phrase.key) else said).landed_in(hand, now)
+  claim @ogre.recall(replaced.phrase.key) == replaced.put_down_from(hand, now)
   claim every key: Text {
-    key == said.phrase.key or @ogre.recall(key) == (old @ogre).recall(key)
+    key == said.phrase.key
+      or key == replaced.phrase.key
+      or @ogre.recall(key) == (old @ogre).recall(key)
   }
 
-  @ogre.correct(hand, said)
+  @ogre.correct(hand, said, :correction_after(@passed))
   @may_correct = false
 }
 

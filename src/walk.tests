@@ -50,3 +50,20 @@ test "each spin but the last allows one correction" {
   walk.cross()
   expect walk.is_over() and not walk.may_correct
 }
+
+test "words keep a story of each arrival, and of being put down" {
+  var walk = Walk(susans_ogre(), [1, 1, 2, 3, 2])
+  walk.cross()
+  walk.correct(:fear, said("rice", :food))
+  walk.cross()
+  walk.cross()
+  walk.correct(:supper, said("SUSAN", :far))
+  walk.cross()
+  expect walk.ogre.holding(:fear).story == [
+    :arrived(:opening_question, :name, :swagger),
+    :arrived(:crossroads(1), :fear, :sulk),
+    :put_down(:correction_after(1), :fear),
+    :arrived(:correction_after(3), :supper, :giggle),
+    :arrived(:crossroads(4), :fear, :sulk),
+  ]
+}
