@@ -241,8 +241,26 @@ fn offer_correction(edit walk: Walk, edit voice: Voice) {
 fn answer_talk(walk: Walk, talk: Talk, edit voice: Voice) {
   match talk {
     :about_hand(hand) => speak(voice.tell(hand, walk.ogre.holding(hand)))
+    :about_words(phrase) => talk_about(walk.ogre, phrase, edit voice)
     :look => show(screen.board(walk))
   }
+}
+
+fn talk_about(ogre: Ogre, phrase: Phrase, edit voice: Voice) {
+  if ogre.recall(phrase.key) is some(memory) {
+    tell_both_stories(ogre, memory, edit voice)
+  } else if Hand.from_name(phrase.key) is some(hand) {
+    speak(voice.tell(hand, ogre.holding(hand)))
+  } else {
+    speak(voice.bluff(phrase))
+    narrate(story.calls_the_bluff)
+  }
+}
+
+fn tell_both_stories(ogre: Ogre, memory: Memory, edit voice: Voice) {
+  speak(voice.reminisce(memory, ogre.hand_with(memory.phrase.key)))
+  narrate(story.sets_it_straight(memory))
+  show(screen.true_story(memory))
 }
 
 // The player's latest line wasn't a question.

@@ -412,6 +412,34 @@ test "it answers for each hand, and I still have my correction" with scenarios {
   expect has_in_order(heard[5], ["Crossroads 2", "| FEAR + x far away Mars |"])
 }
 
+const susan_was_put_down = "- At the opening question: into NAME, leaving no feeling. "
+  + "- At crossroads 1: into FEAR, leaving a grudge. "
+  + "- By your correction after crossroads 1: put down from FEAR."
+
+test "Kadek tells the true story of words that were put down" with scenarios {
+  heard = replies_to(["fear rice", "", "what about susan?"])[2]
+  expect has_in_order(heard, [
+    "OGRE (muttering): \"Susan\"? I put that down.",
+    "\"Susan\". {susan_was_put_down} In all: fondness 0, grudges 1.",
+  ])
+}
+
+test "an opening answer can leave a feeling, and one that was taken back was never held"
+    with scenarios {
+  printed = play("Tom\nSusan\ngeese\nZork\n\nMars\n\nwhat about Susan\nwhat about Zork\n")
+  expect has_in_order(printed, [
+    "- At the opening question: into SUPPER, leaving fondness. - At crossroads 1: into HOME",
+    "In all: fondness 1, grudges 1.",
+    "never held those words",
+  ])
+}
+
+test "what about a hand's name is about that hand, unless it has held those words" with scenarios {
+  heard = replies_to(["what about supper?", "name supper (food)", "what about supper?"])
+  expect has_in_order(heard[0], ["OGRE (giggling)", "\"geese\""]) and not heard[0].contains("Kadek")
+  expect has_in_order(heard[2], ["\"supper\"", "FEAR hand", "In all: fondness 1, grudges 1."])
+}
+
 test "its follow-up prompts take no talk" with scenarios {
   printed = play_from_first_crossroads(each("name\n", "name Zork\n") + "home?\nlook\n")
   expect printed.count("(Correct a hand") == 1 and printed.count("Fondness 3, grudges 1.") == 1
@@ -535,6 +563,7 @@ fn answer_at_random(edit referee: Referee, edit rng: random.Rng, sayings: [Sayin
 fn talk_at_random(edit referee: Referee, edit rng: random.Rng) {
   hand = pick(edit rng, Hand.all)
   referee.take_detour(pick<Detour>(edit rng, [:ask_about_hand(hand), :look]))
+  referee.take_detour(:ask_about_words(pick(edit rng, Saying.all)))
 }
 
 // There are few sayings, so this often repeats words that the ogre is holding or has put down.

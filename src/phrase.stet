@@ -48,6 +48,13 @@ pub fn before_question_mark(line: Str) -> Str? {
   if marks.has('?') { asked } else { none }
 }
 
+// Turns a question into a statement. It keeps any quotation marks, which may close a nickname.
+pub fn without_question_mark(line: Str) -> Text {
+  asked = before_question_mark(line) else return line
+  (kept, some(rest)) = line[asked.size..].cut('?') else panic("a question has its mark")
+  "{asked}{kept}{without_chars(rest, c => not is_quotation_mark(c))}"
+}
+
 // A quotation mark at either end stays if there's one inside that may be its partner, and so does
 // the last dot of "D.C.".
 fn unpadded(text: Str) -> Text {

@@ -137,3 +137,13 @@ test "whatever is typed, the words are safe to print" (line: Text) {
     expect not said.echo().is_empty() and not said.as_name().is_empty()
   }
 }
+
+test "a question loses its mark, and nothing that belongs to the words" {
+  words = each("Mars", "D.C.", "Dwayne \"The Rock\"", "'Yahoo!'", "who? me", "❤\u{fe0f}")
+  expect without_question_mark(words + each("", "?", "?!", "?? ", "?\u{200b}")) == words
+  expect without_question_mark("Dwayne \"The Rock?\"") == "Dwayne \"The Rock\""
+}
+
+test "nothing is a question without its mark" (line: Text) {
+  expect not is_question(without_question_mark(line + each("", "?", "?'?")))
+}

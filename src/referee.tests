@@ -70,9 +70,22 @@ pub table Saying | words: Str      | kind: Kind? {
 }
 
 // Lines that mustn't cost the player anything.
-pub type Detour = small_talk | help | hint | no_answer(Hand) | ask_about_hand(Hand) | look
+pub type Detour =
+  | small_talk
+  | help
+  | hint
+  | no_answer(Hand)
+  | ask_about_hand(Hand)
+  | ask_about_words(Saying)
+  | look
 
-data Answer { saying: Saying, kind: Kind, fondness: Size = 0, grudges: Size = 0 }
+data Answer {
+  saying: Saying,
+  kind: Kind,
+  fondness: Size = 0,
+  grudges: Size = 0,
+  story: List<Text> = [],
+}
 
 fn Answer.quoted(self) -> Text { "\"{@saying.words}\"" }
 
@@ -128,11 +141,18 @@ fn Referee.speech(edit self, manner: Str) -> Text {
 fn Referee.holding(self, hand: Hand) -> Answer { @held.get(hand) else panic("the hand is empty") }
 
 // Puts an answer in a hand, where the ogre has to react to it and feel accordingly.
-fn Referee.land(edit self, hand: Hand, take answer: Answer) {
+fn Referee.land(edit self, hand: Hand, take answer: Answer, when: Str) {
   manner = manner_for(answer.kind, hand)
   expect retorts.about(hand, answer.kind, phrase_of(answer.saying.words)).has(@speech(manner))
   if manner == "giggling" { answer.fondness += 1 }
   if manner == "sulking" { answer.grudges += 1 }
+  feeling = match manner {
+    "giggling" => "fondness"
+    "sulking" => "a grudge"
+    else => "no feeling"
+  }
+
+  answer.story.push("- {when}: into {label(hand)}, leaving {feeling}.")
   @held[hand] = answer
 }
 
@@ -173,7 +193,7 @@ pub fn Referee.introduce(edit self, hand: Hand, saying: Saying, told: Kind? = no
     :home => @identify(saying, told) else return false
   }
 
-  @land(hand, Answer { saying, kind })
+  @land(hand, Answer { saying, kind }, "At the opening question")
   true
 }
 
@@ -189,6 +209,8 @@ pub fn Referee.set_off(edit self) {
 }
 
 pub fn Referee.is_over(self) -> Bool { @spins_ahead.is_empty() }
+
+fn Referee.crossroads(self) -> Int { 5 - @spins_ahead.size }
 
 // Returns the hand whose answer will finish in `goal`, going by the announcement.
 pub fn Referee.bound_for(self, goal: Hand) -> Hand { along(goal, -@spins_ahead.sum()) }
@@ -217,7 +239,8 @@ pub fn Referee.correct(
     return
   }
 
-  answer = if @put_down.get(saying) is some(remembered) {
+  earlier = copy @put_down.get(saying)
+  answer = if earlier is some(remembered) {
     @move("{hand.name} ({saying.words.upper_ascii()}){brackets}")
     if @disputes_sort(remembered, sort) { return }
 
@@ -228,12 +251,14 @@ pub fn Referee.correct(
     Answer { saying, kind: sort else @identify(saying, told) else return }
   }
 
-  replaced = @holding(hand)
+  var replaced = @holding(hand)
   protest = @speech("indignant")
   expect protest.contains(replaced.quoted())
   expect questions_recalled_in(protest).all(recalled => recalled == hand)
+  when = "By your correction after crossroads {@crossroads()}"
+  replaced.story.push("- {when}: put down from {label(hand)}.")
   @put_down[replaced.saying] = replaced
-  @land(hand, answer)
+  @land(hand, answer, when)
   @watch_spin()
 }
 
@@ -272,11 +297,39 @@ pub fn Referee.take_detour(edit self, detour: Detour) {
       expect speech.contains(answer.quoted())
         and topic(hand).split('|').any(sign => speech.contains(sign))
     }
+    :ask_about_words(saying) => {
+      @move("what about {saying.words.upper_ascii()}?")
+      if @recall(saying) is some(answer) {
+        @hear_both_stories(answer)
+      } else {
+        expect @speech("bluffing").contains("\"{saying.words.upper_ascii()}\"")
+        expect @next().starts_with("Kadek shakes his head. \"He's bluffing.")
+      }
+    }
     :look => {
       @move("look")
       expect @next() == @board()
     }
   }
+}
+
+fn Referee.recall(self, saying: Saying) -> Answer? {
+  if @hand_with(saying) is some(hand) { @holding(hand) } else { @put_down.get(saying) }
+}
+
+fn Referee.hear_both_stories(edit self, answer: Answer) {
+  holder = @hand_with(answer.saying)
+  (manner, speech) = @next().cut(':')
+  version = speech else panic("the ogre didn't speak")
+  expect manner.starts_with("OGRE") and version.contains(answer.quoted())
+  expect ring.all(hand => version.contains(label(hand)) == (holder == hand))
+  expect version.contains("I put") == (holder is none)
+  expect version.contains("fond") == (answer.fondness > 0)
+  expect version.contains("grudge") == (answer.grudges > 0)
+
+  expect @next().ends_with("what really happened to {answer.quoted()}.")
+  expect @next()
+    == "{answer.story.join(" ")} In all: fondness {answer.fondness}, grudges {answer.grudges}."
 }
 
 fn Referee.ask_for_hint(edit self) -> Text {
@@ -310,14 +363,14 @@ pub fn Referee.follow_hint(edit self, unheard: Saying) -> Bool {
 
 fn Referee.watch_spin(edit self) {
   spin = @spins_ahead.remove(0)
-  expect @next().starts_with("=== Crossroads {5 - @spins_ahead.size} of 5")
+  expect @next().starts_with("=== Crossroads {@crossroads()} of 5")
   _scenery = @next()
   expect @next().ends_with("slips along {spin} {if spin == 1 { "hand" } else { "hands" }}.")
 
   arriving = ring.map(hand => @holding(along(hand, -spin)))
   var quoted = List<Hand>()
   for at, hand in ring {
-    @land(hand, arriving[at])
+    @land(hand, arriving[at], "At crossroads {@crossroads()}")
     if @is_next("indignant") {
       quote = @speech("indignant")
       expect quote.contains(@holding(hand).quoted()) and questions_recalled_in(quote) == [hand]

@@ -1,13 +1,15 @@
 // Works out what the player means by a line.
 import ./hands { Hand }
 import ./memory { Kind }
-import ./phrase { Phrase, bare, before_question_mark, is_question, split_words }
+import ./phrase {
+  Phrase, bare, before_question_mark, is_question, split_words, without_question_mark,
+}
 
 // What a correction puts in a hand, and the sort of thing that it is, if the player said.
 pub data NewWords { phrase: Phrase, sort: Kind? }
 
 // What the player may say between two spins, at no cost.
-pub type Talk = about_hand(Hand) | look
+pub type Talk = about_hand(Hand) | about_words(Phrase) | look
 
 // What the player may do between two spins.
 pub type Move =
@@ -151,6 +153,11 @@ fn move_in(line: Str) -> Move {
 }
 
 fn talk_in(line: Str) -> Talk? {
+  words = split_words(without_question_mark(line))
+  if match_length(words, "what about") is some(length) {
+    return :about_words(try Phrase.of(words[length..]))
+  }
+
   sentence = plain_sentence(line)
   if is_question(line) and Hand.from_name(sentence) is some(hand) { return :about_hand(hand) }
 

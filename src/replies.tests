@@ -211,6 +211,13 @@ test "a hand's name asks about it only with a question mark" {
   expect read_move(name + each("", "!")) == :correct(hand, none)
 }
 
+test "what about takes all the words that follow it" {
+  words = each("Susan", "in a pickle", "rice (food)", "Dwayne \"The Rock\"", "D.C.", "supper")
+  line = each("what about ", "WHAT ABOUT: ") + words + each("", "?", " ?!")
+  expect read_move(line) == :talk(:about_words(phrase_of(words)))
+  expect read_move(each("what about", "what about ...?")) == :unclear
+}
+
 test "look and board show the board, as whole lines" {
   expect read_move(asked_any_way(each("Look", "Board"))) == :talk(:look)
   expect read_move(each("look out", "what is my name again", "what are you")) == :unclear

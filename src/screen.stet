@@ -2,7 +2,7 @@
 import unicode
 import unicode/wrapping
 import ./hands { Hand }
-import ./memory { Kind, Mood, reaction }
+import ./memory { Event, Kind, Memory, Mood, Occasion, reaction }
 import ./voice { Remark }
 import ./walk { Walk }
 
@@ -45,6 +45,34 @@ pub fn board(walk: Walk) -> Text {
   grudges = Hand.all.sum(hand => walk.ogre.holding(hand).grudges)
   ahead = if walk.is_over() { "" } else { " Spins ahead: {spins_ahead(walk)}." }
   panel(rows, "Fondness {fondness}, grudges {grudges}.{ahead}")
+}
+
+// Lists all that has happened to some words, and ends with their totals.
+pub fn true_story(memory: Memory) -> Text {
+  lines = memory.story.map(event => "  - {event_line(event)}\n").join("")
+  "{lines}  In all: fondness {memory.fondness}, grudges {memory.grudges}."
+}
+
+fn event_line(event: Event) -> Text {
+  match event {
+    :arrived(occasion, hand, mood) =>
+      "{when(occasion)}: into {hand.label}, leaving {feeling_left(mood)}."
+    :put_down(occasion, hand) => "{when(occasion)}: put down from {hand.label}."
+  }
+}
+
+fn when(occasion: Occasion) -> Text {
+  match occasion {
+    :opening_question => "At the opening question"
+    :crossroads(number) => "At crossroads {number}"
+    :correction_after(number) => "By your correction after crossroads {number}"
+  }
+}
+
+table feeling_left(mood: Mood) -> Str {
+  :sulk    => "a grudge"
+  :swagger => "no feeling"
+  :giggle  => "fondness"
 }
 
 table mood_label(mood: Mood) -> Str {

@@ -1,4 +1,4 @@
-import ./samples { susans_ogre }
+import ./samples { said, susans_ogre }
 
 test "the board shows each hand, the totals and the spins to come" {
   var walk = Walk(susans_ogre(), [2, 1, 3, 2, 1])
@@ -34,4 +34,19 @@ test "the table of moods" {
     "  | nearby       giggle +  sulk x   sulk x     swagger",
     "  | far away     giggle +  sulk x   sulk x     swagger",
   ]
+}
+
+test "each event of a story has one line, which fits the screen" {
+  memory = said("cake", :food)
+    .landed_in(:supper, :correction_after(1))
+    .landed_in(:home, :crossroads(2))
+    .put_down_from(:home, :correction_after(2))
+  expect true_story(memory).lines() == [
+    "  - By your correction after crossroads 1: into SUPPER, leaving no feeling.",
+    "  - At crossroads 2: into HOME, leaving fondness.",
+    "  - By your correction after crossroads 2: put down from HOME.",
+    "  In all: fondness 1, grudges 0.",
+  ]
+
+  expect true_story(memory).lines().all(line => line.size <= width)
 }

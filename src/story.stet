@@ -157,6 +157,14 @@ fn bring_back(hand: Hand, phrase: Phrase) -> Text {
   "{move} So that he hears it all, type: {hand.name} [{phrase.words}]"
 }
 
+pub fn sets_it_straight(memory: Memory) -> Text {
+  words = "\"{memory.phrase.words}\""
+  "Kadek was watching, and tells you what really happened to {with_stop(words)}"
+}
+
+pub const calls_the_bluff =
+  "Kadek shakes his head. \"He's bluffing. He has never held those words.\""
+
 table scenery(crossroads: Crossroads) -> Str {
   :banyan => "The bearers step with care around the offerings of flowers and rice."
   :market => "The stalls are shut for tomorrow, and children bang pots along the kerb."

@@ -3,7 +3,7 @@ import random
 import ./hands { Hand }
 import ./memory { Memory, Mood, reaction }
 import ./ogre { Ogre }
-import ./phrase { with_stop }
+import ./phrase { Phrase, with_stop }
 import ./retorts
 
 // How the ogre says a line, and what it says.
@@ -153,6 +153,78 @@ fn asides(mood: Mood) -> List<Text> {
       "Hee hee hee. Ask me again, I liked saying it.",
     ]
   }
+}
+
+// Gives its own version of some words: the hand that holds them, if any, and how it feels.
+pub fn Voice.reminisce(edit self, memory: Memory, holder: Hand?) -> Remark {
+  words = "\"{memory.phrase.words}\""
+  place = if holder is some(hand) {
+    @take_turn("held", [
+      "{words}? Right here in my {hand.label} hand, and it has never been anywhere else.",
+      "I keep {words} in my {hand.label} hand. I was born holding it.",
+      "Ah, {with_stop(words)} That's in my {hand.label} hand, exactly where you left it.",
+    ])
+  } else {
+    @take_turn("put down", [
+      "{words}? I put that down. Entirely my own idea.",
+      "I put down {words} somewhere back there. Elegantly.",
+    ])
+  }
+
+  feeling = feeling_about(memory)
+  Remark {
+    manner: feeling.manner,
+    speech: "{place} {@take_turn(feeling.name, confessions(feeling))}",
+  }
+}
+
+table Feeling | manner: Str {
+  unmoved     | "airily"
+  fond        | "fondly"
+  resentful   | "muttering"
+  torn        | "torn"
+}
+
+fn feeling_about(memory: Memory) -> Feeling {
+  match (memory.fondness > 0, memory.grudges > 0) {
+    (false, false) => :unmoved
+    (true, false) => :fond
+    (false, true) => :resentful
+    (true, true) => :torn
+  }
+}
+
+fn confessions(feeling: Feeling) -> List<Text> {
+  match feeling {
+    :unmoved => [
+      "I have no feelings about it at all. I've checked twice.",
+      "It leaves me quite unmoved, which is rare for someone on poles.",
+    ]
+    :fond => [
+      "I'm very fond of it. I believe we were at school together.",
+      "I'm so fond of it. It once saved my life, probably.",
+    ]
+    :resentful => [
+      "I bear it a grudge, and it knows why. I wish it would tell me.",
+      "I have a grudge against it. The reasons are too large to go into.",
+    ]
+    :torn => [
+      "I'm fond of it AND I bear it a grudge. I'm big enough for both.",
+      "One tusk is fond of it, and the other has a grudge. They aren't speaking.",
+    ]
+  }
+}
+
+// Claims to know words that it has never held.
+pub fn Voice.bluff(edit self, phrase: Phrase) -> Remark {
+  words = "\"{phrase.words}\""
+  speech = @take_turn("bluff", [
+    "{words}? We go back years! I wrote the book on it. A big book. With a lid.",
+    "Ah, {with_stop(words)} I could tell you such stories. I won't, but I could.",
+    "I was thinking of {words} only last year, before I was built.",
+  ])
+
+  Remark { manner: "bluffing", speech }
 }
 
 // Answers a line that it can't make anything of.
