@@ -242,6 +242,10 @@ fn answer_talk(walk: Walk, talk: Talk, edit voice: Voice) {
   match talk {
     :about_hand(hand) => speak(voice.tell(hand, walk.ogre.holding(hand)))
     :about_words(phrase) => talk_about(walk.ogre, phrase, edit voice)
+    :why => match walk.ogre.sorest_hand() {
+      some(hand) => tell_both_stories(walk.ogre, walk.ogre.holding(hand), edit voice)
+      none => speak(voice.boast())
+    }
     :look => show(screen.board(walk))
   }
 }

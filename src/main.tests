@@ -424,6 +424,26 @@ test "Kadek tells the true story of words that were put down" with scenarios {
   ])
 }
 
+test "why is about the most grudges, and a tie goes to the first hand" with scenarios {
+  heard = replies_to(["fear rice", "", "supper Susan", "why are you sulking?"])
+  expect has_in_order(heard[2], ["| FEAR + xx someone Susan |", "xx nearby my house | HOME"])
+  expect has_in_order(heard[3], [
+    "\"Susan\"",
+    "FEAR hand",
+    "\"Susan\". {susan_was_put_down} "
+      + "- By your correction after crossroads 3: into SUPPER, leaving fondness. "
+      + "- At crossroads 4: into FEAR, leaving a grudge. In all: fondness 1, grudges 2.",
+  ])
+}
+
+test "with no grudges in its hands it boasts, though it has put one down" with scenarios {
+  scenarios.run(main, autostart: false, () => {
+    printed = run_command("--parade 4", input: "{honest_answers}\nwhy\nfear wasps\nwhy\n").stdout
+    expect has_in_order(printed, ["grudges 1.", "Crossroads 2", "grudges 0.", "OGRE (boasting)"])
+    expect printed.count("In all:") == 1 and printed.count("OGRE (boasting)") == 1
+  })
+}
+
 test "an opening answer can leave a feeling, and one that was taken back was never held"
     with scenarios {
   printed = play("Tom\nSusan\ngeese\nZork\n\nMars\n\nwhat about Susan\nwhat about Zork\n")
@@ -562,7 +582,7 @@ fn answer_at_random(edit referee: Referee, edit rng: random.Rng, sayings: [Sayin
 
 fn talk_at_random(edit referee: Referee, edit rng: random.Rng) {
   hand = pick(edit rng, Hand.all)
-  referee.take_detour(pick<Detour>(edit rng, [:ask_about_hand(hand), :look]))
+  referee.take_detour(pick<Detour>(edit rng, [:ask_about_hand(hand), :why, :look]))
   referee.take_detour(:ask_about_words(pick(edit rng, Saying.all)))
 }
 

@@ -87,6 +87,21 @@ pub fn Ogre.spare_answers(self) -> List<Memory> {
 // Returns how far fondness outweighs grudges, over the four answers that it holds.
 pub fn Ogre.cheer(self) -> Int { @held.sum(memory => memory.cheer()) }
 
+// Returns the hand with the most grudges, or the first of those that tie. It's none if none has
+// any.
+pub fn Ogre.sorest_hand(self) -> Hand? {
+  claim (result is none) == every hand: Hand { @holding(hand).grudges == 0 }
+  claim if result is some(sorest) {
+    every hand: Hand {
+      @holding(hand).grudges < @holding(sorest).grudges
+        or (@holding(hand).grudges == @holding(sorest).grudges and Int(hand) >= Int(sorest))
+    }
+  }
+
+  sorest = Hand.all.max_by(hand => @holding(hand).grudges) else panic("it has hands")
+  if @holding(sorest).grudges > 0 { sorest } else { none }
+}
+
 pub fn Ogre.spin(edit self, spin: Spin, occasion: Occasion) {
   // Each answer lands exactly `spin` hands along, and stirs the feeling that belongs there.
   claim every hand: Hand {

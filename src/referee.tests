@@ -77,6 +77,7 @@ pub type Detour =
   | no_answer(Hand)
   | ask_about_hand(Hand)
   | ask_about_words(Saying)
+  | why
   | look
 
 data Answer {
@@ -305,6 +306,15 @@ pub fn Referee.take_detour(edit self, detour: Detour) {
         expect @speech("bluffing").contains("\"{saying.words.upper_ascii()}\"")
         expect @next().starts_with("Kadek shakes his head. \"He's bluffing.")
       }
+    }
+    :why => {
+      @move("why")
+      var sorest = @holding(:name)
+      for hand in ring {
+        if @holding(hand).grudges > sorest.grudges { sorest = @holding(hand) }
+      }
+
+      if sorest.grudges == 0 { _ = @speech("boasting") } else { @hear_both_stories(sorest) }
     }
     :look => {
       @move("look")

@@ -1,4 +1,5 @@
 // Works out what the player means by a line.
+import unicode
 import ./hands { Hand }
 import ./memory { Kind }
 import ./phrase {
@@ -9,7 +10,7 @@ import ./phrase {
 pub data NewWords { phrase: Phrase, sort: Kind? }
 
 // What the player may say between two spins, at no cost.
-pub type Talk = about_hand(Hand) | about_words(Phrase) | look
+pub type Talk = about_hand(Hand) | about_words(Phrase) | why | look
 
 // What the player may do between two spins.
 pub type Move =
@@ -159,6 +160,7 @@ fn talk_in(line: Str) -> Talk? {
   }
 
   sentence = plain_sentence(line)
+  if unicode.split_prefix_where(sentence, unicode.is_letter).0 == "why" { return :why }
   if is_question(line) and Hand.from_name(sentence) is some(hand) { return :about_hand(hand) }
 
   match sentence {

@@ -218,6 +218,13 @@ test "what about takes all the words that follow it" {
   expect read_move(each("what about", "what about ...?")) == :unclear
 }
 
+test "any line that begins with the word why asks why" {
+  expect read_move(asked_any_way(each("Why", "Why are you sulking", "Why, oh why", "Why's that")))
+    == :talk(:why)
+  expect read_move(each("whyever not", "tell me why")) == :unclear
+  expect read_move("fear why") == correction(:fear, "why")
+}
+
 test "look and board show the board, as whole lines" {
   expect read_move(asked_any_way(each("Look", "Board"))) == :talk(:look)
   expect read_move(each("look out", "what is my name again", "what are you")) == :unclear

@@ -227,6 +227,15 @@ pub fn Voice.bluff(edit self, phrase: Phrase) -> Remark {
   Remark { manner: "bluffing", speech }
 }
 
+pub fn Voice.boast(edit self) -> Remark {
+  speech = @take_turn("boast", [
+    "Why what? Look in all four hands. Not one grudge! I am the most forgiving ogre alive.",
+    "Sulk? ME? I'm holding no grudges at all. Other ogres come to me for lessons.",
+  ])
+
+  Remark { manner: "boasting", speech }
+}
+
 // Answers a line that it can't make anything of.
 pub fn Voice.small_talk(edit self, ogre: Ogre) -> Remark {
   name = ogre.holding(:name).phrase.as_name()
