@@ -11,6 +11,7 @@ import ./replies { NewWords, Talk }
 import ./route { Crossroads }
 import ./screen
 import ./story
+import ./verdict
 import ./voice { Remark, Voice }
 import ./walk { Walk }
 
@@ -119,7 +120,7 @@ fn first_answer(hand: Hand, earlier: [Memory]) -> Memory {
       :name => :someone
       :supper => lexicon.recognize(phrase) else :food
       :fear => lexicon.recognize(phrase) else :fright
-      :home => identify(phrase, is_between_spins: false)
+      :home => lexicon.recognize_for_sure(phrase) else ask_for_sort(phrase, is_between_spins: false)
     }
 
     if kind is some(known) { return Memory(phrase, known) }
@@ -288,14 +289,15 @@ fn understand(ogre: Ogre, words: NewWords) -> Memory? {
   claim if succeeds and result is none {
     ogre.hand_with(key) is not none
       or (ogre.recall(key) is some(known) and words.sort is some(sort) and sort != known.kind)
-      or last identify returned none
+      or last ask_for_sort returned none
   }
 
   // New words are kept as they were typed and identified, and start with no feelings.
   claim if succeeds and result is some(said) and ogre.recall(key) is none {
     said == Memory(words.phrase, said.kind)
       and (words.sort == said.kind
-        or (last identify(asked, _) returned some(kind)
+        or lexicon.recognize_for_sure(words.phrase) == said.kind
+        or (last ask_for_sort(asked, _) returned some(kind)
           and asked == words.phrase
           and kind == said.kind))
   }
@@ -304,21 +306,22 @@ fn understand(ogre: Ogre, words: NewWords) -> Memory? {
   claim before story.already_holding(_, hand) { ogre.holding(hand).phrase.key == key }
   claim before story.knows_better(memory) { ogre.recall(key) == memory }
 
-  // Once it's told the sort, it neither guesses nor asks.
-  claim if words.sort is not none { identify never called }
+  // Once it's told the sort, it doesn't ask.
+  claim if words.sort is not none { ask_for_sort never called }
 
-  phrase = words.phrase
-  known = ogre.recall(phrase.key)
-    else return Memory(phrase, words.sort else try identify(phrase, is_between_spins: true))
-
-  holder = ogre.hand_with(phrase.key)
-  is_disputed = words.sort is some(sort) and sort != known.kind
-  if holder is some(hand) { speak(story.already_holding(phrase, hand)) }
-  if is_disputed { speak(story.knows_better(known)) }
-  if holder is not none or is_disputed { return none }
-
-  speak(story.heard_before(known))
-  known
+  match verdict.weigh(ogre, words) {
+    :new_words(said) => said
+    :must_ask_sort => Memory(words.phrase, try ask_for_sort(words.phrase, is_between_spins: true))
+    :old_words(known) => {
+      speak(story.heard_before(known))
+      known
+    }
+    :refused(refusal) => {
+      if refusal.holder is some(hand) { speak(story.already_holding(words.phrase, hand)) }
+      if refusal.is_disputed { speak(story.knows_better(refusal.known)) }
+      none
+    }
+  }
 }
 
 fn ask_about(hand: Hand) -> Phrase? {
@@ -346,10 +349,8 @@ fn ask_for_correction(hand: Hand) -> NewWords? {
   }
 }
 
-// Finds out what the words name, by asking if need be. An empty reply takes the words back.
-fn identify(phrase: Phrase, is_between_spins: Bool) -> Kind? {
-  if lexicon.recognize_for_sure(phrase) is some(kind) { return kind }
-
+// Asks what the words name. An empty reply takes the words back.
+fn ask_for_sort(phrase: Phrase, is_between_spins: Bool) -> Kind? {
   speak(story.never_heard_of(phrase))
   loop {
     line = ask(story.kind_prompt)
