@@ -1,13 +1,14 @@
 // The conversation from start to finish. No other module reads or prints.
 import io
 import system
+import ./forecast
 import ./hands { Hand }
 import ./hints
 import ./lexicon
 import ./memory { Kind, Memory }
 import ./ogre { Ogre }
 import ./phrase { Phrase, is_question, split_words }
-import ./replies { NewWords, Talk }
+import ./replies { NewWords, Plan, Talk }
 import ./route { Crossroads }
 import ./screen
 import ./story
@@ -240,6 +241,8 @@ fn offer_correction(edit walk: Walk, edit voice: Voice) {
 
 // Talk is free, since this can only read the walk.
 fn answer_talk(walk: Walk, talk: Talk, edit voice: Voice) {
+  proved require walk.may_correct
+
   match talk {
     :about_hand(hand) => speak(voice.tell(hand, walk.ogre.holding(hand)))
     :about_words(phrase) => talk_about(walk.ogre, phrase, edit voice)
@@ -247,6 +250,8 @@ fn answer_talk(walk: Walk, talk: Talk, edit voice: Voice) {
       some(hand) => tell_both_stories(walk.ogre, walk.ogre.holding(hand), edit voice)
       none => speak(voice.boast())
     }
+    :what_if(some(plan)) => suppose(walk, plan)
+    :what_if(none) => narrate(story.plan_form)
     :look => show(screen.board(walk))
   }
 }
@@ -266,6 +271,20 @@ fn tell_both_stories(ogre: Ogre, memory: Memory, edit voice: Voice) {
   speak(voice.reminisce(memory, ogre.hand_with(memory.phrase.key)))
   narrate(story.sets_it_straight(memory))
   show(screen.true_story(memory))
+}
+
+fn suppose(walk: Walk, plan: Plan) {
+  proved require walk.may_correct
+
+  match forecast.try_out(walk, plan) {
+    :ends_as(finished) => {
+      narrate(story.supposing)
+      show(screen.board(finished))
+      narrate(story.supposed_ending(finished.ending()))
+    }
+    :needs_sort => narrate(story.plan_needs_sort)
+    :refused(refusal) => narrate(story.would_refuse(refusal))
+  }
 }
 
 // The player's latest line wasn't a question.

@@ -460,6 +460,83 @@ test "what about a hand's name is about that hand, unless it has held those word
   expect has_in_order(heard[2], ["\"supper\"", "FEAR hand", "In all: fondness 1, grudges 1."])
 }
 
+// Returns the last board that was printed.
+fn last_board(printed: Str) -> Text {
+  rows = printed.split_text("Really Holding ").last() else panic("there's always one part")
+  rows.cut_text(". OGRE").0.cut_text(". \"The ogre would").0
+}
+
+test "Kadek tries my plans, and there's no spin" with scenarios {
+  heard = replies_to([
+    "what if I walk on",
+    "what if you live on Mars?",
+    "what if name Susan",
+    "what if",
+    "what if home",
+  ])
+
+  expect has_in_order(heard[0], [
+    "Just supposing!",
+    "my house | FEAR",
+    "Susan | SUPPER",
+    "geese | HOME",
+    "fried bananas | Fondness 9, grudges 7.",
+    "The ogre would stay. But none of that has happened",
+  ])
+
+  expect has_in_order(heard[1], ["| HOME", "Mars | Fondness 7, grudges 8.", "leave in a huff"])
+  expect heard[2].contains("holding \"Susan\" in his FEAR hand")
+  expect heard[3].contains("as in: what if supper ice cream") and heard[4] == heard[3]
+  expect heard[..5].all(reply => not reply.contains("Crossroads") and not reply.contains("OGRE"))
+}
+
+test "the ogre doesn't overhear a plan, so new words have no sort yet" with scenarios {
+  heard = replies_to([
+    "what if supper Zork",
+    "what if supper Zork (food)",
+    "what about Zork",
+    "supper Zork (far)",
+  ])
+
+  expect heard[0].contains("Add it in brackets")
+  expect has_in_order(heard[1], ["Fondness 8, grudges 7.", "The ogre would stay."])
+  expect has_in_order(heard[2], ["OGRE (bluffing)", "never held those words"])
+  expect has_in_order(heard[3], ["Crossroads 2", "| HOME . x far away Zork |"])
+}
+
+test "a plan counts the ogre's guess or my brackets, and comes true" with scenarios {
+  heard = replies_to([
+    "",
+    "",
+    "name rice",
+    "what if fear the big apple",
+    "what if fear the big apple (far)",
+    "fear the big apple (far)",
+  ])
+
+  expect has_in_order(heard[3], ["food the big apple | Fondness 8, grudges 5.", "would stay"])
+  expect has_in_order(heard[4], ["the big apple | Fondness 7, grudges 5.", "would leave happily"])
+  expect heard[5].contains("YOU WIN") and last_board(heard[5]) == last_board(heard[4])
+}
+
+test "a plan counts old feelings, and old words keep their sort" with scenarios {
+  heard = replies_to([
+    "",
+    "",
+    "supper Mars",
+    "what if supper fried bananas",
+    "what if supper fried bananas (far)",
+  ])
+
+  expect has_in_order(heard[3], [
+    "| NAME +++ . food fried bananas |",
+    "Fondness 7, grudges 6.",
+    "would leave happily",
+  ])
+
+  expect heard[4].contains("He knows \"fried bananas\" to be food.")
+}
+
 test "its follow-up prompts take no talk" with scenarios {
   printed = play_from_first_crossroads(each("name\n", "name Zork\n") + "home?\nlook\n")
   expect printed.count("(Correct a hand") == 1 and printed.count("Fondness 3, grudges 1.") == 1

@@ -9,8 +9,16 @@ import ./phrase {
 // What a correction puts in a hand, and the sort of thing that it is, if the player said.
 pub data NewWords { phrase: Phrase, sort: Kind? }
 
+// A whole move, which the player is only thinking of making.
+pub type Plan = walk_on | correct(Hand, NewWords)
+
 // What the player may say between two spins, at no cost.
-pub type Talk = about_hand(Hand) | about_words(Phrase) | why | look
+pub type Talk =
+  | about_hand(Hand)
+  | about_words(Phrase)
+  | why
+  | what_if(Plan?)  // with no plan if the hand or the words are missing
+  | look
 
 // What the player may do between two spins.
 pub type Move =
@@ -155,6 +163,7 @@ fn move_in(line: Str) -> Move {
 
 fn talk_in(line: Str) -> Talk? {
   words = split_words(without_question_mark(line))
+  if match_length(words, "what if") is some(length) { return :what_if(plan_in(words[length..])) }
   if match_length(words, "what about") is some(length) {
     return :about_words(try Phrase.of(words[length..]))
   }
@@ -173,6 +182,11 @@ fn talk_in(line: Str) -> Talk? {
       if ways_to_be_afraid.has(afraid) { :about_hand(:fear) } else { none }
     }
   }
+}
+
+fn plan_in(words: [Text]) -> Plan? {
+  if is_one_of(without(words, "i"), ways_to_walk_on) { return :walk_on }
+  if move_in(words.join(" ")) is :correct(hand, some(said)) { :correct(hand, said) } else { none }
 }
 
 // Returns a line's bare words, with "what's" spelled out.

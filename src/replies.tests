@@ -225,6 +225,28 @@ test "any line that begins with the word why asks why" {
   expect read_move("fear why") == correction(:fear, "why")
 }
 
+test "I can ask what if I walk on" {
+  line = each("What if I walk on", "What if I go on", "What if... walk on")
+  expect read_move(line + each("", "?", " ?!")) == :talk(:what_if(:walk_on))
+}
+
+test "a plan is read just as the correction would be" (middle: Text) {
+  for start in ["name ", "home:on ", "No, you're scared of ", "change supper to "] {
+    for end in ["", " D.C.", " \"The Rock\"", " 'Yahoo!'", " for supper", " (far)", " (Food)."] {
+      line = "{start}X {middle} X{end}"
+      :correct(hand, some(words)) = read_move(line) else panic("it's a correction")
+      for asked in ["what if {line}", "WHAT IF {line}?", "What if, {line}?!"] {
+        expect read_move(asked) == :talk(:what_if(:correct(hand, words)))
+      }
+    }
+  }
+}
+
+test "there's no plan without a hand and some words" {
+  rest = each("", " home", " home (far)", " Mars", " you live on", " I", " hint", " what if name X")
+  expect read_move("what if{rest}{each("", "?")}") == :talk(:what_if(none))
+}
+
 test "look and board show the board, as whole lines" {
   expect read_move(asked_any_way(each("Look", "Board"))) == :talk(:look)
   expect read_move(each("look out", "what is my name again", "what are you")) == :unclear

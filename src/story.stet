@@ -6,6 +6,7 @@ import ./ogre { Ogre }
 import ./phrase { Phrase, with_stop }
 import ./replies
 import ./route { Crossroads, crossroads_count }
+import ./verdict { Refusal }
 import ./voice { Remark }
 import ./walk { Ending }
 
@@ -164,6 +165,44 @@ pub fn sets_it_straight(memory: Memory) -> Text {
 
 pub const calls_the_bluff =
   "Kadek shakes his head. \"He's bluffing. He has never held those words.\""
+
+pub const supposing = """
+  Kadek draws in the dust, where the ogre can't see. "Just supposing! If you did that, and made no
+  more corrections, this would be the last board."
+  """
+
+table supposed(ending: Ending) -> Str {
+  :leaves_happily   => "The ogre would leave happily."
+  :leaves_in_a_huff => "The ogre would leave in a huff."
+  :stays            => "The ogre would stay."
+}
+
+pub fn supposed_ending(ending: Ending) -> Text {
+  "\"{supposed(ending)} But none of that has happened, and it's still your turn.\" He rubs it out."
+}
+
+const aside = "Kadek answers behind his hand."
+
+pub fn would_refuse(refusal: Refusal) -> Text {
+  words = "\"{refusal.known.phrase.words}\""
+  var reasons = "He'd refuse that."
+  if refusal.holder is some(hand) {
+    reasons += " He's already holding {words} in his {hand.label} hand."
+  }
+
+  if refusal.is_disputed {
+    reasons += " He knows {words} to be {refusal.known.kind.label}."
+  }
+
+  "{aside} \"{reasons}\""
+}
+
+pub const plan_needs_sort = "{aside} \"He'd have to ask what sort of thing that is. Add it in "
+  + "brackets at the end: (someone), (food), (fright), (near) or (far).\""
+
+pub const plan_form =
+  "{aside} \"Give me a hand and the new words, as in: what if supper ice cream. "
+    + "Or ask: what if I walk on.\""
 
 table scenery(crossroads: Crossroads) -> Str {
   :banyan => "The bearers step with care around the offerings of flowers and rice."

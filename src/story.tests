@@ -35,6 +35,7 @@ test "the help's examples are corrections that the ogre understands" {
     ("{rules}", "you live in a cake", Hand.home),
     ("{rules}", "fear the big apple (far)", Hand.fear),
     ("{only_a_sort}", "fear the big apple (far)", Hand.fear),
+    ("{plan_form}", "supper ice cream", Hand.supper),
     ("{move_prompt}", "supper ice cream", Hand.supper),
   )
 
