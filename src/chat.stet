@@ -253,6 +253,8 @@ fn answer_talk(walk: Walk, talk: Talk, edit voice: Voice) {
     :what_if(some(plan)) => suppose(walk, plan)
     :what_if(none) => narrate(story.plan_form)
     :look => show(screen.board(walk))
+    :courtesy(courtesy) => speak(voice.return_courtesy(walk.ogre, courtesy))
+    :about_tradition(tradition) => narrate(story.explanation(tradition))
   }
 }
 

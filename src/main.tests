@@ -438,9 +438,11 @@ test "why is about the most grudges, and a tie goes to the first hand" with scen
 
 test "with no grudges in its hands it boasts, though it has put one down" with scenarios {
   scenarios.run(main, autostart: false, () => {
-    printed = run_command("--parade 4", input: "{honest_answers}\nwhy\nfear wasps\nwhy\n").stdout
+    printed =
+      run_command("--parade 4", input: "{honest_answers}\nwhy\nfear wasps\nwhy\nwhy\n").stdout
     expect has_in_order(printed, ["grudges 1.", "Crossroads 2", "grudges 0.", "OGRE (boasting)"])
-    expect printed.count("In all:") == 1 and printed.count("OGRE (boasting)") == 1
+    expect printed.count("In all:") == 1 and printed.count("OGRE (boasting)") == 2
+    expect Set.of(printed.lines().filter(line => line.starts_with("OGRE (boasting)"))).size == 2
   })
 }
 
@@ -535,6 +537,35 @@ test "a plan counts old feelings, and old words keep their sort" with scenarios 
   ])
 
   expect heard[4].contains("He knows \"fried bananas\" to be food.")
+}
+
+test "the ogre has manners, and Kadek explains the ceremony" with scenarios {
+  heard = replies_to(["sorry", "what is Nyepi", "What's an ogoh-ogoh?"])
+  expect has_in_order(heard[0], ["OGRE", "forgive you, My House"])
+  expect has_in_order(heard[1], ["Kadek", "Nyepi is our day of silence"])
+  expect has_in_order(heard[2], ["Kadek", "An ogoh-ogoh is a figure"])
+}
+
+test "asked the same thing twice running, the ogre words it differently" with scenarios {
+  line = each(
+    "name?",
+    "fear?",
+    "supper?",
+    "home?",
+    "what about supper",
+    "what about rice",
+    "what about Susan",
+    "what about Zork",
+    "why",
+    "hello",
+    "thanks",
+    "sorry",
+    "nice tusks",
+  )
+
+  heard = replies_to(["fear rice", "{line}\n".repeat(6) + line])
+  speeches = heard[1..=7].map(reply => reply.cut_text("Kadek").0)
+  for at in 1..speeches.size { expect speeches[at] != speeches[at - 1] }
 }
 
 test "its follow-up prompts take no talk" with scenarios {

@@ -12,6 +12,11 @@ pub data NewWords { phrase: Phrase, sort: Kind? }
 // A whole move, which the player is only thinking of making.
 pub type Plan = walk_on | correct(Hand, NewWords)
 
+pub type Courtesy = greeting | thanks | apology
+
+// What Kadek can explain.
+pub type Tradition = nyepi | ogoh_ogoh
+
 // What the player may say between two spins, at no cost.
 pub type Talk =
   | about_hand(Hand)
@@ -19,6 +24,8 @@ pub type Talk =
   | why
   | what_if(Plan?)  // with no plan if the hand or the words are missing
   | look
+  | courtesy(Courtesy)
+  | about_tradition(Tradition)
 
 // What the player may do between two spins.
 pub type Move =
@@ -177,6 +184,11 @@ fn talk_in(line: Str) -> Talk? {
     "what is for supper" => :about_hand(:supper)
     "where do you live" => :about_hand(:home)
     "look" | "board" => :look
+    "hello" | "hi" => :courtesy(:greeting)
+    "thanks" | "thank you" => :courtesy(:thanks)
+    "sorry" => :courtesy(:apology)
+    "what is nyepi" => :about_tradition(:nyepi)
+    "what is an ogoh-ogoh" | "what is an ogoh ogoh" => :about_tradition(:ogoh_ogoh)
     else => {
       afraid = try sentence.strip_prefix("what are you ")
       if ways_to_be_afraid.has(afraid) { :about_hand(:fear) } else { none }

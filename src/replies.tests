@@ -247,6 +247,26 @@ test "there's no plan without a hand and some words" {
   expect read_move("what if{rest}{each("", "?")}") == :talk(:what_if(none))
 }
 
+test "manners have to be the whole line" {
+  (line, courtesy) = each(
+    ("Hello", Courtesy.greeting),
+    ("Hi", :greeting),
+    ("Thanks", :thanks),
+    ("Thank you", :thanks),
+    ("Sorry", :apology),
+  )
+
+  expect read_move(asked_any_way(line)) == :talk(:courtesy(courtesy))
+  expect read_move("{line} Kitty") == :unclear
+  expect read_move("name {line}") == correction(:name, line)
+}
+
+test "I can ask about the ceremony" {
+  (subject, tradition) = each(("Nyepi", Tradition.nyepi), ("an ogoh-ogoh", :ogoh_ogoh))
+  line = asked_any_way(each("What is ", "What's ") + subject)
+  expect read_move(line) == :talk(:about_tradition(tradition))
+}
+
 test "look and board show the board, as whole lines" {
   expect read_move(asked_any_way(each("Look", "Board"))) == :talk(:look)
   expect read_move(each("look out", "what is my name again", "what are you")) == :unclear

@@ -4,7 +4,7 @@ import ./hints { Hint }
 import ./memory { Kind, Memory }
 import ./ogre { Ogre }
 import ./phrase { Phrase, with_stop }
-import ./replies
+import ./replies { Tradition }
 import ./route { Crossroads, crossroads_count }
 import ./verdict { Refusal }
 import ./voice { Remark }
@@ -203,6 +203,21 @@ pub const plan_needs_sort = "{aside} \"He'd have to ask what sort of thing that 
 pub const plan_form =
   "{aside} \"Give me a hand and the new words, as in: what if supper ice cream. "
     + "Or ask: what if I walk on.\""
+
+pub fn explanation(tradition: Tradition) -> Str {
+  match tradition {
+    :nyepi => """
+      Kadek is glad that you asked. "Nyepi is our day of silence, and begins the Balinese Hindu new
+      year. From one dawn to the next we light no fires, do no work, go nowhere and put amusements
+      aside. It's a time to reflect, and to start the year clean."
+      """
+    :ogoh_ogoh => """
+      Kadek pats the pole. "An ogoh-ogoh is a figure that a neighbourhood builds together for the eve
+      of Nyepi. It stands for the unruly forces around us and in us. We carry it through the streets
+      and turn it at the crossroads, to restore the balance. Most of them are quieter than this one."
+      """
+  }
+}
 
 table scenery(crossroads: Crossroads) -> Str {
   :banyan => "The bearers step with care around the offerings of flowers and rice."

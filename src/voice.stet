@@ -4,6 +4,7 @@ import ./hands { Hand }
 import ./memory { Memory, Mood, reaction }
 import ./ogre { Ogre }
 import ./phrase { Phrase, with_stop }
+import ./replies { Courtesy }
 import ./retorts
 
 // How the ogre says a line, and what it says.
@@ -236,14 +237,36 @@ pub fn Voice.boast(edit self) -> Remark {
   Remark { manner: "boasting", speech }
 }
 
-// Answers a line that it can't make anything of.
+pub fn Voice.return_courtesy(edit self, ogre: Ogre, courtesy: Courtesy) -> Remark {
+  name = ogre.holding(:name).phrase.as_name()
+  lines: List<Text> = match courtesy {
+    :greeting => [
+      "Hello, {name}! Have we met? I never forget a face. I just put it in another hand.",
+      "Good evening, {name}! I'd shake hands, but we'd be here all night.",
+    ]
+    :thanks => [
+      "You're welcome, {with_stop(name)} Whatever it was, I did it magnificently.",
+      "Don't mention it, {with_stop(name)} Well, mention it once more. The drummers missed it.",
+    ]
+    :apology => [
+      "I forgive you, {with_stop(name)} I'm keeping any grudges, though. They're a set.",
+      "Apology accepted, {with_stop(name)} Anyone can get muddled. Anyone but me.",
+    ]
+  }
+
+  Remark { manner: "graciously", speech: @take_turn(courtesy.name, lines) }
+}
+
+// Answers a line that it can't make anything of, and suggests a question.
 pub fn Voice.small_talk(edit self, ogre: Ogre) -> Remark {
   name = ogre.holding(:name).phrase.as_name()
-  speech = @pick("small talk", [
-    "Speak up, {name}, I'm right above the gongs. Which hand? Name, fear, supper or home?",
-    "Fascinating, {name}, but I've no hand free for it. Start with name, fear, supper or home.",
-    "You sound dizzy, {with_stop(name)} "
-      + "Say name, fear, supper or home first, and then the new words.",
+  speech = @take_turn("small talk", [
+    "Speak up, {name}, I'm right above the gongs. Which hand? Name, fear, supper or home? "
+      + "Or ask me something: who am I?",
+    "Fascinating, {name}, but I've no hand free for it. Start with name, fear, supper or home. "
+      + "Or ask me something: what is for supper?",
+    "You sound dizzy, {with_stop(name)} Say name, fear, supper or home first, and then the new "
+      + "words. Or ask me something: why are you sulking?",
   ])
 
   Remark { manner: "cupping an ear", speech }

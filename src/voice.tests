@@ -1,4 +1,5 @@
 import ./memory { Kind }
+import ./replies
 import ./samples { carried, phrase_of, questions_recalled_in, said, susans_ogre }
 
 test "every retort mentions the player's words" {
@@ -127,4 +128,27 @@ test "asked about a hand twice running, it quotes the words both times, and word
   heard = List.filled_by(7, _ => voice.tell(hand, memory).speech)
   expect heard.all(speech => speech.contains("\"my HOUSE\""))
   for at in 1..heard.size { expect heard[at] != heard[at - 1] }
+}
+
+test "every brush-off suggests a question that gets an answer" {
+  var voice = Voice(1)
+  for _ in 0..3 {
+    (_, some(question)) = voice.small_talk(susans_ogre()).speech.cut_text("ask me something: ")
+      else panic("it suggests nothing")
+    expect replies.read_move(question) is :talk(_)
+  }
+}
+
+test "every courtesy gets a fitting reply, which calls me by what's in the NAME hand" {
+  (courtesy, signs) = each(
+    (Courtesy.greeting, ["Hello", "Good evening"]),
+    (:thanks, ["You're welcome", "Don't mention it"]),
+    (:apology, ["I forgive you", "Apology accepted"]),
+  )
+
+  var voice = Voice(1), ogre = susans_ogre()
+  ogre.spin(2, :crossroads(1))
+  for sign in signs {
+    expect voice.return_courtesy(ogre, courtesy).speech.starts_with("{sign}, Fried Bananas")
+  }
 }
