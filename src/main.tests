@@ -390,7 +390,7 @@ test "a hint still gives up when the words that were put down can't win either" 
 // Plays these lines from the first crossroads, and returns what's printed in reply to each.
 fn replies_to(lines: [Text]) -> List<Text> {
   turns = play_from_first_crossroads(lines.join("\n") + "\n").split_text("(Correct a hand").list()
-  turns[1..].map(turn => turn.cut(')').1 else panic("the prompt has no end"))
+  turns[1..].map(turn => turn.cut_text("help for more.)").1 else panic("the prompt has no end"))
 }
 
 test "it answers for each hand, and I still have my correction" with scenarios {

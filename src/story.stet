@@ -101,8 +101,10 @@ pub fn briefing(spins: Str) -> Text {
 
 pub const set_off_prompt = "(Press Enter to set off.)"
 
-pub const move_prompt =
-  "(Correct a hand, as in: supper ice cream. Or type hint, or Enter to walk on.)"
+pub const move_prompt = """
+  (Correct a hand, as in: supper ice cream. Or type hint, or Enter to walk on.)
+  (You can ask things too, as in: what is my name? Type help for more.)
+  """
 
 pub const only_a_sort = "(Put your words before the sort, as in: fear the big apple (far).)"
 
@@ -121,6 +123,15 @@ pub const rules = """
   THE OGRE GUESSES what sort of thing new words are, and may be wrong. To tell it, end a correction
   with (someone), (food), (fright), (near) or (far), as in "fear the big apple (far)". Words that it
   has held before keep their sort.
+
+  TALK IS FREE whenever you're offered a correction. Ask about a hand with "what is my name", "who
+  am I", "what are you afraid of", "what is for supper" or "where do you live", or just "name?",
+  "fear?", "supper?" or "home?". Get the story of your words with "what about Susan", or of the
+  sorest ones with "why". See the board again with "look" or "board". You can also say "hello",
+  "hi", "thanks", "thank you" or "sorry", and ask Kadek "what is Nyepi" or "what is an ogoh-ogoh".
+
+  TRY A PLAN with "what if fear the Moon", or any other correction, or "what if I walk on". Kadek
+  shows how the night would end, and the ogre doesn't overhear.
 
   FEELINGS stick to your words each time they arrive in a hand, by a spin or from you. Words that
   you replace stop counting, but if you say them again their feelings come back too.

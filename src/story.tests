@@ -43,6 +43,18 @@ test "the help's examples are corrections that the ogre understands" {
   expect replies.read_move(example) is :correct(named, some(_)) and named == hand
 }
 
+test "the help lists the talk, and the prompt mentions it" {
+  help = rules.replace("\n", " ")
+  (_, some(rest)) = help.cut_text("TALK IS FREE") else panic("there's no talk")
+  quoted = rest.split('"').list()
+  expect quoted.size == 2 * 22 + 1
+  for at in 1..quoted.size by 2 {
+    expect replies.read_move(quoted[at]) is :talk(talk) and talk != :what_if(none)
+  }
+
+  expect move_prompt.contains("You can ask things too, as in: what is my name?")
+}
+
 test "its last words take each answer for what its hand holds" {
   ogre = susans_ogre()
   expect last_words(:leaves_happily, ogre).speech
