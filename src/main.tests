@@ -7,6 +7,7 @@ import ./memory { Kind }
 import ./phrase { capitalized }
 import ./referee { Detour, Referee, Saying }
 import ./route { Route }
+import ./story
 import ./walk { Ending }
 
 const honest_answers = "Susan\nfried bananas\ngeese\nmy house\n"
@@ -594,6 +595,7 @@ test "on every route, initials have just one last dot wherever they're said" wit
   parade = each(parades)
   var rng = random.new(parade), input = "A.Z.\nA.Z.\nB.Z.\nC.Z.\nD.Z.\nfar\n\n\n"
   for words in ["E.Z.", "F.Z.", "A.Z.", "G.Z."] {
+    input += "{all_sorts_of_talk}\n"
     input += "hint\n?\n{pick(edit rng, Hand.all).name} {words} ({pick(edit rng, Kind.all).name})\n"
   }
 
@@ -692,6 +694,7 @@ fn talk_at_random(edit referee: Referee, edit rng: random.Rng) {
   hand = pick(edit rng, Hand.all)
   referee.take_detour(pick<Detour>(edit rng, [:ask_about_hand(hand), :why, :look]))
   referee.take_detour(:ask_about_words(pick(edit rng, Saying.all)))
+  _ = referee.try_correction(hand, pick(edit rng, Saying.all), pick(edit rng, explanations))
 }
 
 // There are few sayings, so this often repeats words that the ogre is holding or has put down.
@@ -725,6 +728,83 @@ test "on every route, the rules hold for a player who says anything" with scenar
 
 test "the rules hold in any game" (parade: u32, seed: Int) with scenarios {
   scenarios.run(main, autostart: false, () => { _ = play_at_random(parade, seed) })
+}
+
+// Makes some corrections at random, and then tries plans until there's one that it can follow.
+fn follow_a_plan(parade: Int, seed: Int) {
+  var referee = Referee(parade), rng = random.new(seed)
+  answer_at_random(edit referee, edit rng, Saying.all)
+  for _ in 0..rng.below(4) {
+    referee.correct(pick(edit rng, Hand.all), pick(edit rng, Saying.all), told: :far)
+  }
+
+  while rng.below(8) > 0 {
+    hand = pick(edit rng, [pick(edit rng, Hand.all), referee.bound_for(:home)])
+    saying = pick(edit rng, Saying.all)
+    sort = if rng.below(2) == 0 { none } else { pick(edit rng, explanations) }
+    promise = referee.try_correction(hand, saying, sort) else continue
+    referee.correct(hand, saying, sort: sort)
+    referee.finish_as(promise)
+    return
+  }
+
+  promise = referee.try_walking_on()
+  referee.finish_as(promise)
+}
+
+test "on every route, a plan that I follow ends just as Kadek showed" with scenarios {
+  parade = each(parades)
+  scenarios.run(main, autostart: false, () => {
+    for game in 0..3 { follow_a_plan(parade, seed: 3 * parade + game) }
+  })
+}
+
+const all_sorts_of_talk = """
+  who am I
+  fear?
+  what's for supper
+  where do you live?
+  what about A.Z.
+  what about E.Z.?
+  what about home
+  why
+  what if I walk on
+  what if name E.Z. (far)
+  what if fear F.Z.?
+  what if home A.Z. (food)
+  what if
+  look
+  hello
+  thanks
+  sorry
+  what is Nyepi
+  nice tusks
+  """
+
+test "on every route, talk changes nothing else that's printed" with scenarios {
+  parade = each(parades)
+  var rng = random.new(parade), moves = List<Text>()
+  for words in ["E.Z.", "F.Z.", "A.Z.", "G.Z."] {
+    moves += ["hint", "{pick(edit rng, Hand.all).name} {words} ({pick(edit rng, Kind.all).name})"]
+  }
+
+  // If a correction was refused, these get to the end.
+  moves += ["", "", "", ""]
+  opening = "A.Z.\nB.Z.\nC.Z.\nD.Z.\nfar\n\n"
+  scenarios.run(main, autostart: false, () => {
+    games = ["", "{all_sorts_of_talk}\n"].map(talk => {
+      input = opening + moves.map(move => "{talk}{move}\n").join("")
+      run_command("--parade {parade}", input: input).stdout
+        .split_text(story.move_prompt)
+        .list()
+        .map(part => "{part}")
+    })
+
+    // Each part is the reply to one line.
+    lines_per_move = all_sorts_of_talk.lines().size + 1
+    expect games[1].size == (games[0].size - 1) * lines_per_move + 1
+    for at, reply in games[0] { expect games[1][at * lines_per_move] == reply }
+  })
 }
 
 test "random play reaches all three endings" with scenarios {

@@ -343,6 +343,60 @@ fn Referee.hear_both_stories(edit self, answer: Answer) {
     == "{answer.story.join(" ")} In all: fondness {answer.fondness}, grudges {answer.grudges}."
 }
 
+// What Kadek says that a plan would lead to.
+pub data Promise { board: Text, ending: Ending }
+
+// Asks what a correction would lead to. Returns none if it couldn't be made in one line.
+pub fn Referee.try_correction(edit self, hand: Hand, saying: Saying, sort: Kind?) -> Promise? {
+  brackets = if sort is some(kind) { " ({kind.name})" } else { "" }
+  @move("what if {hand.name} {saying.words}{brackets}?")
+  known = @recall(saying) else {
+    if sort is not none or saying.kind is not none { return @hear_promise() }
+
+    expect @next().contains("Add it in brackets")
+    return none
+  }
+
+  var reasons = ""
+  if @hand_with(saying) is some(holder) {
+    reasons += " He's already holding {known.quoted()} in his {label(holder)} hand."
+  }
+
+  if sort is not none and sort != known.kind {
+    reasons += " He knows {known.quoted()} to be {board_label(known.kind)}."
+  }
+
+  if reasons.is_empty() { return @hear_promise() }
+
+  expect @next().ends_with("\"He'd refuse that.{reasons}\"")
+  none
+}
+
+pub fn Referee.try_walking_on(edit self) -> Promise {
+  @move("what if I walk on")
+  @hear_promise()
+}
+
+table foretold(ending: Ending) -> Str {
+  :leaves_happily   => "would leave happily. But none of that has happened"
+  :leaves_in_a_huff => "would leave in a huff. But none of that has happened"
+  :stays            => "would stay. But none of that has happened"
+}
+
+fn Referee.hear_promise(edit self) -> Promise {
+  expect @next().contains("Just supposing!")
+  board = @next()
+  told = @next()
+  ending = Ending.all.first_where(each => told.contains(foretold(each))) else panic("no ending")
+  Promise { board, ending }
+}
+
+// Walks on to the end, which has to be just as Kadek promised.
+pub fn Referee.finish_as(edit self, promise: Promise) {
+  expect @finish() == promise.ending
+  expect @board() == promise.board
+}
+
 fn Referee.ask_for_hint(edit self) -> Text {
   @move("hint")
   hint = @next()
