@@ -4,6 +4,7 @@ import system
 import ./forecast
 import ./hands { Hand }
 import ./hints
+import ./last_board
 import ./lexicon
 import ./memory { Kind, Memory }
 import ./ogre { Ogre }
@@ -29,7 +30,8 @@ pub fn play(seed: Int) {
   claim before Walk.new(ogre, _) { last interview returned heard and identical(ogre, heard) }
 
   // No spin comes unannounced, and each but the first follows a chance to correct.
-  claim before Walk.cross(walk) { is_announced(walk) }
+  // Kadek only spins a copy of the walk, and `cross` claims that its own spin is announced.
+  claim never uses Walk.cross except [cross, forecast.try_out]
   claim before cross(walk, _) {
     walk.passed == 0 or (last offer_correction(offered, _) returned _ and identical(offered, walk))
   }
@@ -146,6 +148,9 @@ fn cross(edit walk: Walk, edit voice: Voice) {
       == (old walk).ogre.holding(hand).landed_in(hand.after(announced), :crossroads(walk.passed))
   }
 
+  // Walking on leads to the last board that was forecast.
+  claim last_board.ends_alike(walk, old walk)
+
   // The ogre talks about its hands as the spin left them, and the board shows the same.
   claim before Voice.take_stock(_, ogre) {
     last Walk.cross(spun) returned _ and identical(ogre, spun.ogre)
@@ -178,7 +183,7 @@ fn offer_correction(edit walk: Walk, edit voice: Voice) {
   }
 
   claim if succeeds { was_told() }
-  claim before Walk.correct(_, _, _) { was_told() }
+  claim if not walk.may_correct { was_told() }
 
   // A correction goes into the hand that the player named, and no other hand changes.
   claim if not walk.may_correct {
@@ -201,6 +206,13 @@ fn offer_correction(edit walk: Walk, edit voice: Voice) {
           and last ask_for_correction(asked) returned some(reply)
           and asked == named
           and reply == words))
+  }
+
+  // A correction leads to the last board that's forecast for the same words.
+  claim if not walk.may_correct {
+    last replies.read_move returned :correct(named, _)
+      and last understand returned some(said)
+      and last_board.ends_as_corrected(walk, old walk, named, said)
   }
 
   // Words that it has understood always make a correction.
@@ -231,6 +243,7 @@ fn offer_correction(edit walk: Walk, edit voice: Voice) {
         words = typed else ask_for_correction(hand) else continue
         said = understand(walk.ogre, words) else continue
         speak(voice.protest(hand, walk.ogre.holding(hand)))
+        prove (walk.ogre.recall(said.phrase.key) else said) == said
         walk.correct(hand, said)
         speak(voice.react(hand, walk.ogre.holding(hand)))
         return
@@ -242,6 +255,30 @@ fn offer_correction(edit walk: Walk, edit voice: Voice) {
 // Talk is free, since this can only read the walk.
 fn answer_talk(walk: Walk, talk: Talk, edit voice: Voice) {
   proved require walk.may_correct
+
+  claim never uses ask
+
+  // It answers for the hand that was asked about, from what's in it now.
+  claim before Voice.tell(_, hand, memory) {
+    memory == walk.ogre.holding(hand)
+      and (talk == :about_hand(hand)
+        or (talk is :about_words(phrase)
+          and walk.ogre.recall(phrase.key) is none
+          and Hand.from_name(phrase.key) == hand))
+  }
+
+  // Both stories are about the words that were asked about, and it bluffs only if it never held
+  // them.
+  claim before Voice.reminisce(_, memory, holder) {
+    is_subject(memory, walk.ogre, talk) and holder == walk.ogre.hand_with(memory.phrase.key)
+  }
+
+  claim before screen.true_story(memory) { is_subject(memory, walk.ogre, talk) }
+  claim before Voice.bluff(_, phrase) {
+    talk == :about_words(phrase) and walk.ogre.recall(phrase.key) is none
+  }
+
+  claim before Voice.boast(_) { talk == :why and walk.ogre.sorest_hand() is none }
 
   match talk {
     :about_hand(hand) => speak(voice.tell(hand, walk.ogre.holding(hand)))
@@ -255,6 +292,14 @@ fn answer_talk(walk: Walk, talk: Talk, edit voice: Voice) {
     :look => show(screen.board(walk))
     :courtesy(courtesy) => speak(voice.return_courtesy(walk.ogre, courtesy))
     :about_tradition(tradition) => narrate(story.explanation(tradition))
+  }
+}
+
+spec fn is_subject(memory: Memory, ogre: Ogre, talk: Talk) -> Bool {
+  match talk {
+    :about_words(phrase) => ogre.recall(phrase.key) == memory
+    :why => ogre.sorest_hand() is some(hand) and ogre.holding(hand) == memory
+    else => false
   }
 }
 
@@ -277,6 +322,15 @@ fn tell_both_stories(ogre: Ogre, memory: Memory, edit voice: Voice) {
 
 fn suppose(walk: Walk, plan: Plan) {
   proved require walk.may_correct
+
+  // Kadek shows the board and the ending that this plan leads to.
+  claim before screen.board(shown) {
+    forecast.try_out(walk, plan) is :ends_as(finished) and identical(shown, finished)
+  }
+
+  claim before story.supposed_ending(ending) {
+    forecast.try_out(walk, plan) is :ends_as(finished) and ending == finished.ending()
+  }
 
   match forecast.try_out(walk, plan) {
     :ends_as(finished) => {
@@ -305,6 +359,12 @@ fn understand(ogre: Ogre, words: NewWords) -> Memory? {
     (ogre.recall(key) is none or ogre.recall(key) == said)
       and (words.sort is none or words.sort == said.kind)
   }
+
+  // It takes or refuses words by the same verdict that Kadek goes by.
+  spec weighed = verdict.weigh(ogre, words)
+  claim if weighed is :new_words(said) { succeeds and result == said }
+  claim if weighed is :old_words(said) { succeeds and result == said }
+  claim if weighed is :refused(_) { succeeds and result is none }
 
   // It turns words down for no other reason.
   claim if succeeds and result is none {

@@ -1,5 +1,6 @@
 // The rules of the walk: when the ogre is spun, when it may be corrected, and how the night ends.
 import ./hands { Hand, Spin }
+import ./last_board
 import ./memory { Memory, Occasion }
 import ./ogre { Ogre }
 import ./route { Route, crossroads_count }
@@ -83,6 +84,13 @@ pub fn Walk.correct(edit self, hand: Hand, said: Memory) {
       or key == replaced.phrase.key
       or @ogre.recall(key) == (old @ogre).recall(key)
   }
+
+  claim last_board.ends_as_corrected(
+    self,
+    old self,
+    hand,
+    (old @ogre).recall(said.phrase.key) else said,
+  )
 
   @ogre.correct(hand, said, :correction_after(@passed))
   @may_correct = false
