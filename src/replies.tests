@@ -294,3 +294,9 @@ test "any line can be read" (line: Text, hand: Hand) {
     expect move is :correct(named, _) and named == hand
   }
 }
+
+test "whatever follows why or what if, it's talk" (rest: Text) {
+  expect read_move("why {rest}") == :talk(:why)
+  expect read_move("what if {rest}") is :talk(:what_if(_))
+  expect read_move("what about {rest}") is :talk(:about_words(_)) | :unclear
+}

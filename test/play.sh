@@ -69,6 +69,23 @@ expect_text 'without the question mark'
 expect_text 'OGRE (firmly)'
 expect_text 'YOU WIN'
 
+# Very long words are asked about and tried in a plan, which then comes true.
+printf '%s\n' Susan "$honks D.C." geese 'my house' '' 'home?' '' '' 'supper Mars' \
+  "what about $honks D.C.?" "what about $honks" "why $honks" "what if home $honks D.C.?" \
+  "home $honks D.C." |
+  "$PROGRAM" --parade 1 > out
+expect_text 'put down from SUPPER'
+expect_text 'never held those words'
+expect_text 'would leave happily'
+expect_text 'YOU WIN'
+if [ "$(grep -c 'Fondness 8, grudges 6.$' out)" -ne 2 ]; then echo "the boards differ"; exit 1; fi
+
+# The help and the talk fit the screen.
+printf '%s\n' Susan rice geese Mars '' help why 'what if I walk on' 'what if' 'what is Nyepi' |
+  "$PROGRAM" --parade 1 > out
+expect_text 'day of silence, and begins'
+if grep -q '.\{80\}' out; then echo "a line of talk is too wide"; exit 1; fi
+
 # The first crossroads has the longest search, and twenty hints there take under a second each.
 started=$(date +%s)
 {
