@@ -29,9 +29,10 @@ pub fn play(seed: Int) {
   // It starts with the answers as the player gave them.
   claim before Walk.new(ogre, _) { last interview returned heard and identical(ogre, heard) }
 
-  // No spin comes unannounced, and each but the first follows a chance to correct.
-  // Kadek only spins a copy of the walk, and `cross` claims that its own spin is announced.
+  // No spin comes unannounced, since `cross` claims that of its own, and Kadek only spins a copy.
   claim never uses Walk.cross except [cross, forecast.try_out]
+
+  // Each spin but the first follows a chance to correct.
   claim before cross(walk, _) {
     walk.passed == 0 or (last offer_correction(offered, _) returned _ and identical(offered, walk))
   }

@@ -223,9 +223,10 @@ pub fn explanation(tradition: Tradition) -> Str {
       aside. It's a time to reflect, and to start the year clean."
       """
     :ogoh_ogoh => """
-      Kadek pats the pole. "An ogoh-ogoh is a figure that a neighbourhood builds together for the eve
-      of Nyepi. It stands for the unruly forces around us and in us. We carry it through the streets
-      and turn it at the crossroads, to restore the balance. Most of them are quieter than this one."
+      Kadek pats the pole. "An ogoh-ogoh is a figure that a neighbourhood builds together for the
+      eve of Nyepi. It stands for the unruly forces around us and in us. We carry it through the
+      streets and turn it at the crossroads, to restore the balance. Most of them are quieter than
+      this one."
       """
   }
 }

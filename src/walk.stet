@@ -85,6 +85,7 @@ pub fn Walk.correct(edit self, hand: Hand, said: Memory) {
       or @ogre.recall(key) == (old @ogre).recall(key)
   }
 
+  // It changes the last board only in the hand that the new words are bound for.
   claim last_board.ends_as_corrected(
     self,
     old self,
