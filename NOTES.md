@@ -2,17 +2,17 @@
 
 ## Open questions about the spec
 
-- **What becomes of talk at a follow-up prompt?** We take "no talk" to mean that the line is read as
-  it always was. So after I've named only a hand, `look` or `why` is taken for my new words, and
-  `why?` is told to drop its question mark.
-- **Is a greeting dropped anywhere but the very first question?** No. When the ogre asks my name
-  again between spins, `Hi, I'm Tom` stays whole.
+- **What becomes of the old spelling after `typo`?** We take it to be forgotten, since the words and
+  their feelings now go by the new one. So once `mice` is fixed to `rice`, `what about mice` gets a
+  bluff, and `fear mice` gives new words, with no feelings and a sort of their own.
+- **Can a typo be fixed to words that were put down?** We say no, as for words in another hand. They
+  have their own feelings and sort, which rules 2 and 9 keep. A correction still brings them back.
 
 ## Rules that must always hold
 
 1. Every spin moves all four of my answers by exactly the number of hands that was announced.
 2. A grudge or a fondness stays with my words wherever they land, even if I take them back and say
-   them again.
+   them again, or fix their spelling.
 3. I get one correction between two spins, and it changes only the hand that I chose. A line that
    the ogre can't use costs me nothing.
 4. I win exactly when, after the last crossroads, it believes it lives far away and is happy.
@@ -20,13 +20,15 @@
 6. When it quotes me, the words are mine, even though it has the question wrong.
 7. The joke is on the ogre, and never on the ceremony or the people who keep it.
 8. A question between spins never changes an answer or a feeling, and never ends my turn.
-9. Words keep one sort for the whole game, whatever I put in brackets.
+9. Words keep one sort for the whole game, whatever I put in brackets and however I respell them.
 10. If the game can still be won, following Kadek's hints from there wins it.
 11. Talk is free: leave it all out of a game, and every real board, every hint and the ending are
     the same.
 12. If I make the move that I tried with `what if`, and then only walk on, I get exactly the board
-    and ending that Kadek showed.
+    and ending that Kadek showed. He goes by the spellings at the time that I ask.
 13. The story of any words adds up to exactly their fondness and grudges.
+14. Fixing a typo never uses my turn.
+15. Fixing a typo changes nothing on the board but the words shown for that hand.
 
 ## Other rules that a player would notice
 
@@ -56,9 +58,9 @@
 - Besides an empty line, `walk`, `walk on`, `go`, `go on`, `next`, `pass`, `skip`, `spin`, `ok` and
   `okay` walk on. Any line but a command sets off for the first crossroads.
 - A line is a question if it ends in `?`, ignoring any spaces, `!`, quotation marks and invisible
-  characters after that. If it would otherwise correct or walk on, I'm told to say it without the
-  question mark. That goes for the ogre's follow-up prompts between spins too. But where I'm offered
-  a correction, a hand's name with the mark, such as `home?`, asks about that hand.
+  characters after that. If it would otherwise correct, fix a typo or walk on, I'm told to say it
+  without the question mark. That goes for the ogre's follow-up prompts between spins too. But where
+  I'm offered a correction, a hand's name with the mark, such as `home?`, asks about that hand.
 - `help`, `rules`, `quit`, `exit`, `bye` and `goodbye` are commands at every prompt, when they're
   the whole line, even as a question. Quitting, the end of the input and all three endings exit
   with 0.
@@ -70,9 +72,11 @@
 - `scared of` and `frightened of` work wherever `afraid of` does.
 - At the first question, `hi`, `hello` or `hey` is dropped if `I'm`, `I am`, `it's`, `it is`,
   `my name` or `call me` follows. `Hello Kitty` stays whole. Between spins, `I'm ...` corrects
-  nothing.
+  nothing, and when the ogre asks my name again, `Hi, I'm Tom` stays whole.
 - Talk works only where I'm offered a correction. Capitals and the question mark are optional, and
   `what's` does for `what is`. Asked the same thing twice running, the ogre words it differently.
+- A follow-up prompt takes no talk. After I've named only a hand, `look` or `why` is taken for my
+  new words, and `why?` is told to drop its question mark.
 - Asked about a hand, the ogre quotes what it holds now, in the mood that those words cause there.
 - `what about` gets the ogre's version, and then Kadek's: a line for each time that the words
   arrived in a hand or were put down, and their totals. The ogre owns up to any fondness and any
@@ -86,3 +90,9 @@
   and shows the form if the hand or the words are missing. New words stay new, and have no sort yet.
 - `hello`, `hi`, `thanks`, `thank you` and `sorry` are manners only as whole lines, and the reply
   calls me by what's in NAME. The brush-off for any other line suggests something to ask.
+- `typo` has to be the line's first word, and works only where I'm offered a correction. The rest is
+  read just as a correction is, so outer punctuation is dropped as usual. If the hand or the words
+  are missing, I'm shown the form and asked nothing. `what if typo ...` shows the form of `what if`.
+- The ogre takes any spelling, even the one that it has, and insists that it always spelled it so.
+  It refuses only one that belongs to other words, held or put down, or brackets with another sort
+  than that of the words in the hand. It gives each reason that applies.
