@@ -75,6 +75,13 @@ pub fn Memory.put_down_from(self, hand: Hand, occasion: Occasion) -> Memory {
   Memory { ..self, story: @story + [Event.put_down(occasion, hand)] }
 }
 
+pub fn Memory.respelled(self, phrase: Phrase) -> Memory {
+  claim result.phrase == phrase and result.kind == @kind and result.story == @story
+  claim result.grudges == @grudges and result.fondness == @fondness
+
+  Memory { ..self, phrase }
+}
+
 // These are the same words as before, and no feeling about them has been lost.
 pub spec fn Memory.continues(self, earlier: Memory) -> Bool {
   @phrase == earlier.phrase

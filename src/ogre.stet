@@ -1,6 +1,7 @@
 // All that the ogre remembers: an answer in each hand, and those that it has been told to put down.
 import ./hands { Hand, Spin, for_each_hand }
 import ./memory { Memory, Occasion }
+import ./phrase { Phrase }
 
 pub type Ogre {
   held: [Memory; 4],            // in the order of Hand
@@ -11,7 +12,8 @@ pub type Ogre {
   claim every key, memory in @put_down { memory.phrase.key == key }
 
   // Words that it has heard are never forgotten, and nor is any grudge or fondness for them.
-  claim every method {
+  // `respell` claims the same of the words under their new spelling.
+  claim every method except [respell] {
     every key: Text {
       if (old self).recall(key) is some(earlier) {
         @recall(key) is some(now) and now.continues(earlier)
@@ -123,4 +125,37 @@ pub fn Ogre.correct(edit self, hand: Hand, said: Memory, occasion: Occasion) {
   incoming = (@put_down.get(said.phrase.key) else said).landed_in(hand, occasion)
   outgoing = replace(edit @held[Int(hand)], incoming)
   @put_down[outgoing.phrase.key] = outgoing.put_down_from(hand, occasion)
+}
+
+// Returns true if a spelling belongs to other words than this hand's, whether held or put down.
+pub fn Ogre.is_taken(self, key: Str, hand: Hand) -> Bool {
+  key != @holding(hand).phrase.key and @recall(key) is not none
+}
+
+// Gives a hand's words a new spelling, and forgets the old one.
+pub fn Ogre.respell(edit self, hand: Hand, phrase: Phrase) {
+  proved require not @is_taken(phrase.key, hand)
+
+  claim @is_respelling_of(old self, hand, phrase)
+
+  misspelled = replace(edit @held[Int(hand)], @holding(hand).respelled(phrase))
+
+  // If the words were once put down, the old spelling would otherwise bring back a second copy.
+  @put_down.retain((key, _) => key != misspelled.phrase.key)
+}
+
+// All is as it was, except that this hand's words now go by this spelling, and by no other.
+pub spec fn Ogre.is_respelling_of(self, earlier: Ogre, hand: Hand, phrase: Phrase) -> Bool {
+  was = earlier.holding(hand)
+  @holding(hand) == was.respelled(phrase)
+    and every other: Hand { other == hand or @holding(other) == earlier.holding(other) }
+    and every key: Text {
+      if key == was.phrase.key {
+        key == phrase.key or @recall(key) is none
+      } else if key == phrase.key {
+        earlier.recall(key) is none
+      } else {
+        @recall(key) == earlier.recall(key)
+      }
+    }
 }

@@ -1,4 +1,4 @@
-import ./samples { said, susans_ogre }
+import ./samples { phrase_of, said, susans_ogre }
 
 // Lists each hand's words, then its fondness and its grudges.
 fn Ogre.summary(self) -> Text {
@@ -32,4 +32,30 @@ test "a grudge can't be washed off by taking the words back and saying them agai
 test "the same words can't start in two hands" {
   susan = said("Susan", :someone)
   expect Ogre.hearing(susan, said("geese", :fright), said("rice", :food), susan) is none
+}
+
+test "respelled words keep their hand, sort, feelings and story, and go by the new spelling" {
+  var ogre = susans_ogre()
+  ogre.spin(1, :crossroads(1))
+  susan = copy ogre.holding(:fear)
+  ogre.respell(:fear, phrase_of("Mars"))
+  expect ogre.summary() == "my house +1 -0, Mars +0 -1, geese +1 -0, fried bananas +1 -0"
+  expect ogre.recall("mars") is some(mars) and mars.kind == :someone and mars.story == susan.story
+  expect ogre.recall("susan") is none
+}
+
+test "a spelling is taken if other words have it, in a hand or put down" {
+  var ogre = susans_ogre()
+  ogre.correct(:fear, said("wasps", :fright), :correction_after(1))
+  expect ["susan", "wasps", "geese", "zork"].map(key => ogre.is_taken(key, :name))
+    == [false, true, true, false]
+}
+
+test "words that were put down and said again leave nothing behind under their old spelling" {
+  var ogre = susans_ogre()
+  ogre.correct(:fear, said("wasps", :fright), :correction_after(1))
+  ogre.correct(:name, said("geese", :fright), :correction_after(2))
+  ogre.respell(:name, phrase_of(each("goose", "GEESE")))
+  expect ogre.spare_answers().map(memory => memory.phrase.words) == ["Susan"]
+  expect not ogre.is_taken("geese", :name)
 }

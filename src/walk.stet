@@ -3,6 +3,7 @@ import ./hands { Hand, Spin }
 import ./last_board
 import ./memory { Memory, Occasion }
 import ./ogre { Ogre }
+import ./phrase { Phrase }
 import ./route { Route, crossroads_count }
 
 pub type Ending = leaves_happily | leaves_in_a_huff | stays
@@ -22,7 +23,8 @@ pub type Walk {
   claim every method { @route == old @route }
 
   // Nothing on the walk makes the ogre forget any words, or lose a grudge or a fondness for them.
-  claim every method {
+  // `respell` claims the same of the words under their new spelling.
+  claim every method except [respell] {
     every key: Text {
       if (old @ogre).recall(key) is some(earlier) {
         @ogre.recall(key) is some(now) and now.continues(earlier)
@@ -95,6 +97,17 @@ pub fn Walk.correct(edit self, hand: Hand, said: Memory) {
 
   @ogre.correct(hand, said, :correction_after(@passed))
   @may_correct = false
+}
+
+// Fixes a typo, which isn't the turn's correction.
+pub fn Walk.respell(edit self, hand: Hand, phrase: Phrase) {
+  proved require @may_correct
+  proved require not @ogre.is_taken(phrase.key, hand)
+
+  claim @may_correct and @passed == old @passed
+  claim @ogre.is_respelling_of(old @ogre, hand, phrase)
+
+  @ogre.respell(hand, phrase)
 }
 
 pub fn Walk.ending(self) -> Ending {

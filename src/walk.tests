@@ -1,4 +1,4 @@
-import ./samples { said, susans_ogre }
+import ./samples { phrase_of, said, susans_ogre }
 
 // Walks a route that ends with a spin of one, and makes these corrections between the spins.
 fn ending_after(corrections: [(Hand, Memory)?; 4]) -> Ending {
@@ -66,4 +66,14 @@ test "words keep a story of each arrival, and of being put down" {
     :arrived(:correction_after(3), :supper, :giggle),
     :arrived(:crossroads(4), :fear, :sulk),
   ]
+}
+
+test "fixing typos leaves me my correction" {
+  var walk = Walk(susans_ogre(), [1, 1, 2, 3, 2])
+  walk.cross()
+  for spelling in ["Suzanne", "Susan", "SUSAN"] {
+    walk.respell(:fear, phrase_of(spelling))
+    expect walk.ogre.holding(:fear).phrase.words == spelling
+    expect walk.may_correct and walk.passed == 1
+  }
 }
