@@ -186,6 +186,22 @@ fn offer_correction(edit walk: Walk, edit voice: Voice) {
   claim if succeeds { was_told() }
   claim if not walk.may_correct { was_told() }
 
+  loop {
+    if hear_move(edit walk, edit voice) { return }
+  }
+}
+
+// Prompts for one move, with any follow-up questions. Returns true if it ends the turn.
+fn hear_move(edit walk: Walk, edit voice: Voice) -> Bool {
+  proved require walk.may_correct
+
+  claim walk.route == old walk.route and walk.passed == old walk.passed
+  claim if succeeds {
+    result == (last replies.read_move returned :walk_on or not walk.may_correct)
+  }
+
+  claim if walk.may_correct { identical(walk, old walk) }
+
   // A correction goes into the hand that the player named, and no other hand changes.
   claim if not walk.may_correct {
     last replies.read_move returned :correct(named, _)
@@ -232,25 +248,25 @@ fn offer_correction(edit walk: Walk, edit voice: Voice) {
       and memory == corrected.ogre.holding(hand)
   }
 
-  loop {
-    match replies.read_move(ask(story.move_prompt)) {
-      :walk_on => return
-      :only_a_sort => narrate(story.only_a_sort)
-      :only_asking => narrate(story.only_asking)
-      :hint => narrate(story.advice(hints.find(walk)))
-      :talk(talk) => answer_talk(walk, talk, edit voice)
-      :unclear => speak(voice.small_talk(walk.ogre))
-      :correct(hand, typed) => {
-        words = typed else ask_for_correction(hand) else continue
-        said = understand(walk.ogre, words) else continue
-        speak(voice.protest(hand, walk.ogre.holding(hand)))
-        prove (walk.ogre.recall(said.phrase.key) else said) == said
-        walk.correct(hand, said)
-        speak(voice.react(hand, walk.ogre.holding(hand)))
-        return
-      }
+  match replies.read_move(ask(story.move_prompt)) {
+    :walk_on => return true
+    :only_a_sort => narrate(story.only_a_sort)
+    :only_asking => narrate(story.only_asking)
+    :hint => narrate(story.advice(hints.find(walk)))
+    :talk(talk) => answer_talk(walk, talk, edit voice)
+    :unclear => speak(voice.small_talk(walk.ogre))
+    :correct(hand, typed) => {
+      words = typed else ask_for_correction(hand) else return false
+      said = understand(walk.ogre, words) else return false
+      speak(voice.protest(hand, walk.ogre.holding(hand)))
+      prove (walk.ogre.recall(said.phrase.key) else said) == said
+      walk.correct(hand, said)
+      speak(voice.react(hand, walk.ogre.holding(hand)))
+      return true
     }
   }
+
+  false
 }
 
 // Talk is free, since this can only read the walk.
