@@ -176,7 +176,8 @@ fn offer_correction(edit walk: Walk, edit voice: Voice) {
     last replies.read_move returned :walk_on or not walk.may_correct
   }
 
-  claim if walk.may_correct { identical(walk, old walk) }
+  // Until the correction is made, only spellings can change on the board.
+  claim if walk.may_correct { is_spelled_over(walk, old walk) }
 
   // A question never ends the turn, either as the move or as the reply that finishes a correction.
   claim if succeeds {
@@ -191,6 +192,12 @@ fn offer_correction(edit walk: Walk, edit voice: Voice) {
   }
 }
 
+spec fn is_spelled_over(walk: Walk, earlier: Walk) -> Bool {
+  every hand: Hand {
+    walk.ogre.holding(hand) == earlier.ogre.holding(hand).respelled(walk.ogre.holding(hand).phrase)
+  }
+}
+
 // Prompts for one move, with any follow-up questions. Returns true if it ends the turn.
 fn hear_move(edit walk: Walk, edit voice: Voice) -> Bool {
   proved require walk.may_correct
@@ -200,7 +207,9 @@ fn hear_move(edit walk: Walk, edit voice: Voice) -> Bool {
     result == (last replies.read_move returned :walk_on or not walk.may_correct)
   }
 
-  claim if walk.may_correct { identical(walk, old walk) }
+  claim if walk.may_correct {
+    identical(walk, old walk) or last replies.read_move returned :fix_typo(_, _)
+  }
 
   // A correction goes into the hand that the player named, and no other hand changes.
   claim if not walk.may_correct {
@@ -251,6 +260,8 @@ fn hear_move(edit walk: Walk, edit voice: Voice) -> Bool {
   match replies.read_move(ask(story.move_prompt)) {
     :walk_on => return true
     :only_a_sort => narrate(story.only_a_sort)
+    :fix_typo(hand, words) => fix_typo(edit walk, hand, words, edit voice)
+    :unfinished_typo => narrate(story.typo_form)
     :only_asking => narrate(story.only_asking)
     :hint => narrate(story.advice(hints.find(walk)))
     :talk(talk) => answer_talk(walk, talk, edit voice)
@@ -267,6 +278,27 @@ fn hear_move(edit walk: Walk, edit voice: Voice) -> Bool {
   }
 
   false
+}
+
+// Respells a hand's words, or gives each reason why it can't.
+fn fix_typo(edit walk: Walk, hand: Hand, words: NewWords, edit voice: Voice) {
+  proved require walk.may_correct
+
+  key = words.phrase.key
+  is_taken = walk.ogre.is_taken(key, hand)
+  if is_taken {
+    speak(match walk.ogre.hand_with(key) {
+      some(holder) => story.already_holding(words.phrase, holder)
+      none => story.already_put_down(walk.ogre.recall(key) else panic("it knows these words"))
+    })
+  }
+
+  is_disputed = words.sort is some(sort) and sort != walk.ogre.holding(hand).kind
+  if is_disputed { speak(story.knows_better(walk.ogre.holding(hand))) }
+  if is_taken or is_disputed { return }
+
+  walk.respell(hand, words.phrase)
+  speak(voice.insist(walk.ogre.holding(hand)))
 }
 
 // Talk is free, since this can only read the walk.

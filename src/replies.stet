@@ -32,12 +32,14 @@ pub type Move =
   | walk_on
   | correct(Hand, NewWords?)  // with no words if only the hand was named
   | only_a_sort               // a hand and a sort, with no words between them
-  | only_asking               // a question that would otherwise correct or walk on
+  | fix_typo(Hand, NewWords)  // the right spelling of what's in that hand
+  | unfinished_typo           // `typo`, with the hand or the words missing
+  | only_asking               // a question that would otherwise correct, fix a typo or walk on
   | talk(Talk)
   | hint
   | unclear
 
-fn Move.acts(self) -> Bool { self is :walk_on | :correct(_, _) }
+fn Move.acts(self) -> Bool { self is :walk_on | :correct(_, _) | :fix_typo(_, _) }
 
 // In these lists, the choices are parted by |, and a longer one comes before any that begins it.
 const ways_to_change = "correct|change"
@@ -135,7 +137,7 @@ fn answer_in(hand: Hand, words: [Text]) -> Phrase? {
 
 pub fn read_move(line: Str) -> Move {
   claim if is_question(line) {
-    result is :only_asking | :only_a_sort | :talk(_) | :hint | :unclear
+    result is :only_asking | :only_a_sort | :unfinished_typo | :talk(_) | :hint | :unclear
   }
 
   if talk_in(line) is some(talk) { return :talk(talk) }
@@ -152,7 +154,15 @@ fn move_in(line: Str) -> Move {
   words = split_words(with_space_after_label(line))
   if words.is_empty() or is_one_of(words, ways_to_walk_on) { return :walk_on }
   if is_one_of(words, "hint") { return :hint }
+  if match_length(words, "typo") is some(length) {
+    (hand, spelling) = whole_correction_in(words[length..]) else return :unfinished_typo
+    return :fix_typo(hand, spelling)
+  }
 
+  correction_in(words)
+}
+
+fn correction_in(words: [Text]) -> Move {
   sentence = without(words, interjections)
   is_change = match_length(words, ways_to_change) is not none
   for hand in Hand.all {
@@ -198,7 +208,14 @@ fn talk_in(line: Str) -> Talk? {
 
 fn plan_in(words: [Text]) -> Plan? {
   if is_one_of(without(words, "i"), ways_to_walk_on) { return :walk_on }
-  if move_in(words.join(" ")) is :correct(hand, some(said)) { :correct(hand, said) } else { none }
+  (hand, said) = try whole_correction_in(words)
+  :correct(hand, said)
+}
+
+// Reads what follows "typo" or "what if". Returns none unless it has both a hand and some words.
+fn whole_correction_in(rest: [Text]) -> (Hand, NewWords)? {
+  words = split_words(with_space_after_label(rest.join(" ")))
+  if correction_in(words) is :correct(hand, some(said)) { (hand, said) } else { none }
 }
 
 // Returns a line's bare words, with "what's" spelled out.

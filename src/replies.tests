@@ -247,6 +247,31 @@ test "there's no plan without a hand and some words" {
   expect read_move("what if{rest}{each("", "?")}") == :talk(:what_if(none))
 }
 
+test "a typo fix is read just as the correction would be" (middle: Text) {
+  for start in ["name ", "home:on ", "No, you're scared of ", "change supper to "] {
+    for end in ["", " D.C.", " \"The Rock\"", " 'Yahoo!'", " for supper", " (far)", " (Food)."] {
+      line = "{start}X {middle} X{end}"
+      :correct(hand, some(words)) = read_move(line) else panic("it's a correction")
+      for typo in ["typo", "TYPO:", "Typo!"] {
+        expect read_move("{typo} {line}") == :fix_typo(hand, words)
+      }
+
+      expect read_move("typo {line}?") == :only_asking
+      expect read_move("what if typo {line}") == :talk(:what_if(none))
+    }
+  }
+}
+
+test "there's no typo fix without a hand and some words" {
+  rest = each("", " home", " home (far)", " Mars", " you live on", " go", " why", " typo name X")
+  expect read_move("typo{rest}{each("", "?")}") == :unfinished_typo
+}
+
+test "typo is an ordinary word unless it begins the move" {
+  expect read_move("name typo") == correction(:name, "typo")
+  expect read_move(each("typos home Mars", "a typo home Mars")) == :unclear
+}
+
 test "manners have to be the whole line" {
   (line, courtesy) = each(
     ("Hello", Courtesy.greeting),

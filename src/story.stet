@@ -50,6 +50,14 @@ pub fn already_holding(phrase: Phrase, hand: Hand) -> Remark {
   }
 }
 
+pub fn already_put_down(known: Memory) -> Remark {
+  Remark {
+    manner: "suspicious",
+    speech: "I put down \"{known.phrase.words}\" back there, and it's quite a different thing. If "
+      + "you want it back, that's a correction, and no typo!",
+  }
+}
+
 pub fn knows_better(known: Memory) -> Remark {
   Remark {
     manner: "firmly",
@@ -107,6 +115,8 @@ pub const move_prompt = """
   """
 
 pub const only_a_sort = "(Put your words before the sort, as in: fear the big apple (far).)"
+
+pub const typo_form = "(Give the hand and the right spelling, as in: typo home fried bananas.)"
 
 pub const only_asking = "(Asking costs nothing. If you mean it, say it without the question mark.)"
 

@@ -18,7 +18,8 @@ fn Voice.pick(edit self, topic: Str, lines: [Text]) -> Text {
   @take_turn(topic, lines, first: @rng.below(lines.size))
 }
 
-// Talk calls this in place of `pick`, so that it doesn't even change what's said after a spin.
+// Talk and typo fixes call this in place of `pick`, so that they don't even change which lines are
+// said after a spin.
 fn Voice.take_turn(edit self, topic: Str, lines: [Text], first: Int = 0) -> Text {
   edit next = @next_line.get_or_insert(topic, first)
   line = lines[next]
@@ -105,6 +106,18 @@ pub fn Voice.protest(edit self, hand: Hand, memory: Memory) -> Remark {
   ])
 
   Remark { manner: "indignant", speech }
+}
+
+// Takes a new spelling, and denies that there was ever another.
+pub fn Voice.insist(edit self, memory: Memory) -> Remark {
+  words = "\"{memory.phrase.words}\""
+  speech = @take_turn("insist", [
+    "Yes, {with_stop(words)} I have always spelled it that way. You were reading it from below.",
+    "{words}, just as I have always spelled it. Any smudge was your thumb.",
+    "Typo? ME? I have always spelled it {with_stop(words)} I won a prize for it, this afternoon.",
+  ])
+
+  Remark { manner: "loftily", speech }
 }
 
 // Answers a question about a hand, quite sure of what it finds there.

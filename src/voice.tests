@@ -152,3 +152,14 @@ test "every courtesy gets a fitting reply, which calls me by what's in the NAME 
     expect voice.return_courtesy(ogre, courtesy).speech.starts_with("{sign}, Fried Bananas")
   }
 }
+
+test "it insists on the new spelling, in other words each time" {
+  var voice = Voice(1)
+  heard = List.filled_by(4, _ => voice.insist(said("my D.C.", :far)).speech)
+  for speech in heard {
+    expect speech.contains("\"my D.C.\"") and not speech.contains("D.C.\".")
+    expect speech.contains("I have always spelled it")
+  }
+
+  for at in 1..heard.size { expect heard[at] != heard[at - 1] }
+}
