@@ -281,8 +281,8 @@ pub fn Referee.take_detour(edit self, detour: Detour) {
     :help => {
       @move("help")
       for start in [
-        "TO WIN", "EACH SPIN", "BETWEEN SPINS", "THE OGRE GUESSES", "TALK IS FREE", "TRY A PLAN",
-        "FEELINGS", "| If it finds",
+        "TO WIN", "EACH SPIN", "BETWEEN SPINS", "THE OGRE GUESSES", "FIX A TYPO", "TALK IS FREE",
+        "TRY A PLAN", "FEELINGS", "| If it finds",
       ] {
         expect @next().starts_with(start)
       }

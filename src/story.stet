@@ -134,6 +134,9 @@ pub const rules = """
   with (someone), (food), (fright), (near) or (far), as in "fear the big apple (far)". Words that it
   has held before keep their sort.
 
+  FIX A TYPO with "typo" and then a correction, as in "typo home fried bananas". The words in that
+  hand get the new spelling, and keep their sort and feelings. It doesn't use your turn.
+
   TALK IS FREE whenever you're offered a correction. Ask about a hand with "what is my name", "who
   am I", "what are you afraid of", "what is for supper" or "where do you live", or just "name?",
   "fear?", "supper?" or "home?". Get the story of your words with "what about Susan", or of the

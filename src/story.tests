@@ -43,6 +43,12 @@ test "the help's examples are corrections that the ogre understands" {
   expect replies.read_move(example) is :correct(named, some(_)) and named == hand
 }
 
+test "the help and the form give a typo fix that the ogre understands" {
+  example = "typo home fried bananas"
+  expect rules.contains(example) and typo_form.contains(example)
+  expect replies.read_move(example) is :fix_typo(:home, _)
+}
+
 test "the help lists the talk, and the prompt mentions it" {
   help = rules.replace("\n", " ")
   (_, some(rest)) = help.cut_text("TALK IS FREE") else panic("there's no talk")
