@@ -845,6 +845,48 @@ test "the rules hold in any game" (parade: u32, seed: Int) with scenarios {
   scenarios.run(main, autostart: false, () => { _ = play_at_random(parade, seed) })
 }
 
+// The spellings are often those of other words, or ones that an earlier fix has done away with.
+fn fix_typos_at_random(edit referee: Referee, edit rng: random.Rng, sayings: [Saying]) {
+  for _ in 0..3 {
+    sort = if rng.below(4) == 0 { pick(edit rng, Kind.all) } else { none }
+    referee.fix_typo(pick(edit rng, Hand.all), pick(edit rng, sayings), sort)
+  }
+}
+
+test "on every route, the rules hold for a player who keeps fixing typos" with scenarios {
+  parade = each(parades)
+  sayings = Saying.all[..8]  // With so few, words are often put down and said again.
+  scenarios.run(main, autostart: false, () => {
+    var referee = Referee(parade), rng = random.new(parade)
+    answer_at_random(edit referee, edit rng, sayings)
+    while not referee.is_over() {
+      fix_typos_at_random(edit referee, edit rng, sayings)
+      talk_at_random(edit referee, edit rng)
+      if rng.below(8) == 0 {
+        referee.walk_on()
+      } else {
+        referee.correct(pick(edit rng, Hand.all), pick(edit rng, sayings))
+      }
+    }
+
+    _ = referee.finish()
+  })
+}
+
+test "on every route, the printed hints still win if I fix typos between them" with scenarios {
+  parade = each(parades)
+  sayings = Saying.all.filter(saying => saying.kind is not none)
+  scenarios.run(main, autostart: false, () => {
+    var referee = referee_at_first_crossroads(parade), rng = random.new(parade)
+    for unknown in [Saying.zork, :quux, :plugh, :xyzzy] {
+      fix_typos_at_random(edit referee, edit rng, sayings)
+      expect referee.follow_hint(unknown)
+    }
+
+    expect referee.finish() == :leaves_happily
+  })
+}
+
 // Makes some corrections at random, and then tries plans until there's one that it can follow.
 fn follow_a_plan(parade: Int, seed: Int) {
   var referee = Referee(parade), rng = random.new(seed)

@@ -271,6 +271,29 @@ fn Referee.disputes_sort(edit self, known: Answer, sort: Kind?) -> Bool {
   true
 }
 
+// Tries to respell a hand's words. Whether or not it's refused, the turn has to go on.
+pub fn Referee.fix_typo(edit self, hand: Hand, saying: Saying, sort: Kind? = none) {
+  brackets = if sort is some(kind) { " ({kind.name})" } else { "" }
+  @move("typo {hand.name} {saying.words}{brackets}")
+  answer = @holding(hand)
+  var is_refused = false
+  if @hand_with(saying) is some(holder) {
+    is_refused = holder != hand
+    if is_refused { @hear_refusal(saying.words, holder) }
+  } else if @put_down.has(saying) {
+    is_refused = true
+    expect @speech("suspicious").starts_with("I put down \"{saying.words}\"")
+  }
+
+  if not @disputes_sort(answer, sort) and not is_refused {
+    expect @speech("loftily").contains("\"{saying.words}\"")
+    @put_down.swap_remove(answer.saying)
+    @held[hand] = Answer { ..answer, saying }
+  }
+
+  @take_detour(:look)
+}
+
 pub fn Referee.take_detour(edit self, detour: Detour) {
   match detour {
     :small_talk => {

@@ -80,8 +80,20 @@ expect_text 'would leave happily'
 expect_text 'YOU WIN'
 if [ "$(grep -c 'Fondness 8, grudges 6.$' out)" -ne 2 ]; then echo "the boards differ"; exit 1; fi
 
+# Very long words are fixed to short ones, and back. A line of nothing but "typo" gets the form.
+printf '%s\n' Susan "$honks" geese 'my house' '' 'typo home fried bananas' look \
+  "typo home $honks D.C." "typo name $honks D.C." "$(yes typo | head -n 50000 | tr '\n' ' ')" \
+  '' '' 'name rice' 'fear the Moon' |
+  "$PROGRAM" --parade 1 > out
+expect_text 'food      fried bananas'
+expect_text 'already holding'
+expect_text 'the right spelling'
+expect_text 'honk D.C.'
+expect_text 'YOU WIN'
+
 # The help and the talk fit the screen.
-printf '%s\n' Susan rice geese Mars '' help why 'what if I walk on' 'what if' 'what is Nyepi' |
+printf '%s\n' Susan rice geese Mars '' help why 'what if I walk on' 'what if' 'what is Nyepi' \
+  typo 'typo home beans' |
   "$PROGRAM" --parade 1 > out
 expect_text 'day of silence, and begins'
 if grep -q '.\{80\}' out; then echo "a line of talk is too wide"; exit 1; fi
