@@ -176,7 +176,9 @@ fn offer_correction(edit walk: Walk, edit voice: Voice) {
     last replies.read_move returned :walk_on or not walk.may_correct
   }
 
-  // Until the correction is made, only spellings can change on the board.
+  // Nothing but the player's moves changes an answer, and until the correction only spellings do.
+  claim never uses Walk.correct except [hear_move]
+  claim never uses Walk.respell except [hear_move]
   claim if walk.may_correct { is_spelled_over(walk, old walk) }
 
   // A question never ends the turn, either as the move or as the reply that finishes a correction.
@@ -203,13 +205,26 @@ fn hear_move(edit walk: Walk, edit voice: Voice) -> Bool {
   proved require walk.may_correct
 
   claim walk.route == old walk.route and walk.passed == old walk.passed
-  claim if succeeds {
-    result == (last replies.read_move returned :walk_on or not walk.may_correct)
+  claim if succeeds and result {
+    last replies.read_move returned :walk_on or not walk.may_correct
   }
 
+  claim if succeeds and not result { walk.may_correct }
+
+  // Short of a correction, only a typo fix changes anything, and only to the spelling that it gave.
   claim if walk.may_correct {
-    identical(walk, old walk) or last replies.read_move returned :fix_typo(_, _)
+    identical(walk, old walk)
+      or (last replies.read_move(line) returned :fix_typo(named, words)
+        and not is_question(line)
+        and walk.ogre.is_respelling_of((old walk).ogre, named, words.phrase))
   }
+
+  // A typo fix goes to the hand and the words of the player's line, and never ends the turn.
+  claim before fix_typo(_, hand, words) {
+    last replies.read_move returned :fix_typo(named, typed) and hand == named and words == typed
+  }
+
+  claim if succeeds and last replies.read_move returned :fix_typo(_, _) { not result }
 
   // A correction goes into the hand that the player named, and no other hand changes.
   claim if not walk.may_correct {
@@ -283,6 +298,34 @@ fn hear_move(edit walk: Walk, edit voice: Voice) -> Bool {
 // Respells a hand's words, or gives each reason why it can't.
 fn fix_typo(edit walk: Walk, hand: Hand, words: NewWords, edit voice: Voice) {
   proved require walk.may_correct
+
+  // It never uses the turn, and asks nothing.
+  claim walk.may_correct and walk.route == old walk.route and walk.passed == old walk.passed
+  claim never uses ask
+
+  // It turns a spelling down for no other reason than these, and then nothing changes.
+  spec held = (old walk).ogre.holding(hand)
+  spec is_refused = (words.sort is not none and words.sort != held.kind)
+    or (words.phrase.key != held.phrase.key
+      and (old walk).ogre.recall(words.phrase.key) is not none)
+  claim if is_refused { identical(walk, old walk) }
+  claim if not is_refused {
+    walk.ogre.is_respelling_of((old walk).ogre, hand, words.phrase)
+  }
+
+  // What the ogre says is true of the words, and it always says something.
+  claim before story.already_holding(_, holder) {
+    holder != hand and (old walk).ogre.holding(holder).phrase.key == words.phrase.key
+  }
+
+  claim before story.already_put_down(known) {
+    (old walk).ogre.hand_with(words.phrase.key) is none
+      and (old walk).ogre.recall(words.phrase.key) == known
+  }
+
+  claim before story.knows_better(known) { known == held and words.sort != held.kind }
+  claim before Voice.insist(_, memory) { not is_refused and memory == held.respelled(words.phrase) }
+  claim speak called
 
   key = words.phrase.key
   is_taken = walk.ogre.is_taken(key, hand)
