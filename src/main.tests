@@ -690,6 +690,25 @@ test "at every other prompt, typo is an ordinary word" with scenarios {
     == play("{typed}tyre home Mars\n{rest}")
 }
 
+test "A. London isn't London, so I can still win with that" with scenarios {
+  answers = honest_answers.replace("Susan", "A. London")
+  heard = replies_to(["", "", "name rice", "fear London"], answers)
+  expect has_in_order(heard[3], ["| HOME . x far away London | Fondness 7, grudges 5.", "YOU WIN"])
+}
+
+test "A. A. Milne is the same in any case, but isn't Milne" with scenarios {
+  answers = honest_answers.replace("Susan", "A. A. Milne")
+  heard = replies_to(["home a. a. milne", "home Milne (someone)"], answers)
+  expect heard[0].contains("already holding \"a. a. milne\" in my FEAR hand.")
+  expect has_in_order(heard[1], ["Crossroads 2", "| NAME . x someone Milne |"])
+}
+
+test "any other a is an article, and the ogre doesn't guess past an initial" with scenarios {
+  heard = replies_to(["home a Susan", "home a... Susan", "home A. London"])
+  expect heard[..2].all(reply => has_in_order(reply, ["already holding", "in my FEAR hand."]))
+  expect has_in_order(heard[2], ["Ah yes, \"A. London\"", "(Say someone, food"])
+}
+
 fn first_parade_on_each_route() -> List<Int> {
   var first = Map<Route, Int>()
   for parade in 0..3000 { _ = first.get_or_insert(route.draw(parade), parade) }
