@@ -16,6 +16,26 @@ test "the same words are the same sort of thing, whatever punctuation is around 
   expect kind_of(each("'the Moon'", "(Moon)", "Moon…", "- the Moon -")) == :far
 }
 
+test "every initial counts just as J. does, in telling words apart and in guessing their sort" {
+  start = each("", "the ", "a ", "big ", "- ", "London ", "_. ")
+  initial = each("_.", "(_.)", "\"_.\"", "_.,", "_\u{200b}.")
+  line = start + initial + each("", " London", " a cake", " the Moon", " Zork", " the")
+  with_j = phrase_of(line.replace("_", "J"))
+  for letter in "abcdefghijklmnopqrstuvwxyz".chars {
+    for typed in ["{letter}", "{letter}".upper_ascii()] {
+      said = phrase_of(line.replace("_", typed))
+      expect said.key == with_j.key.replace("j", "{letter}")
+      expect recognize(said) is none
+    }
+  }
+}
+
+test "an a without a single dot straight after it is only an article" {
+  article = each("_", "_..", "_...", "_…", "_.…", "_ .", "_,", "._", "(_).")
+  line = "{article.replace("_", each("a", "A"))} London"
+  expect phrase_of(line).key == "london" and kind_of(line) == :far
+}
+
 test "it doesn't guess when the words are unknown, mixed or negated" {
   expect kind_of(each("Gerald", "a house on the Moon", "moon cake", "not far")) is none
 }
