@@ -50,6 +50,8 @@
 - Answers that differ only in case, outer punctuation, invisible characters or a leading article are
   the same words. The ogre refuses words that it's already holding, and punctuation alone is no
   answer. `+`, `$` and emoji aren't punctuation, so C++ isn't C, but C# is.
+- An `A` or `a` with a single dot straight after it is an initial, and counts just as `J.` does. So
+  A. London isn't London, and the ogre doesn't guess its sort. Any other leading `a` is an article.
 - Words that end in two or more single letters, each followed by a dot, keep the last dot, as in
   D.C. or J. R. R. They're the same words without it. The ogre adds no full stop after that dot,
   even outside a quotation mark.

@@ -55,7 +55,7 @@ table vocabulary(kind: Kind) -> Str {
 // away. A wrong guess could cost the player the game, while asking costs only a line.
 pub fn recognize(phrase: Phrase) -> Kind? {
   telling = unicode.words(phrase.key).filter(word => not little_words.words().has(word))
-  if telling.is_empty() { return none }
+  if telling.is_empty() or phrase.has_initial { return none }
 
   Kind.all.first_where(kind => telling.all(word => is_listed(word, vocabulary(kind))))
 }

@@ -4,7 +4,8 @@ import unicode
 
 pub type Phrase {
   pub readonly words: Text,  // as they were typed, for quoting
-  pub readonly key: Text,    // the same for "the Moon" and "moon", which the ogre can't tell apart
+  pub readonly key: Text,  // the same for "the Moon" and "moon", which the ogre can't tell apart
+  pub readonly has_initial: Bool,  // The key has no dots, so it can't tell "A." from "a".
 }
 
 const articles: List<Text> = ["a", "an", "the", "some"]
@@ -98,14 +99,25 @@ fn is_punctuation(c: Char) -> Bool {
 // Returns none if the words are nothing but punctuation.
 pub fn Phrase.of(typed: [Text]) -> Phrase? {
   joined = typed.join(" ")
-  words = unpadded(joined)
-  parts = unicode.words(visible(words))
-    .map(word => bare(unicode.trim_where(word, is_punctuation)))
-    .filter(part => not part.is_empty())
+  shown = visible(joined)
+  parts = unicode.words(shown).filter(word => not word.chars.all(is_punctuation))
   if parts.is_empty() { return none }
 
-  start = parts.find_where(part => not articles.has(part)) else parts.size - 1
-  Phrase { words, key: parts[start..].join(" ") }
+  start = parts.find_where(part => not is_article(part)) else parts.size - 1
+  key = parts[start..].map(part => key_of(part)).join(" ")
+  Phrase { words: unpadded(joined), key, has_initial: parts.any(is_initial) }
+}
+
+fn key_of(word: Str) -> Text { bare(unicode.trim_where(word, is_punctuation)) }
+
+fn is_article(word: Str) -> Bool { articles.has(key_of(word)) and not is_initial(word) }
+
+// Returns true for one letter with a single dot straight after it, in any other punctuation.
+fn is_initial(word: Str) -> Bool {
+  (rest, closing) = unicode.split_suffix_where(word, is_punctuation)
+  unicode.split_prefix_where(closing, c => c is '.' | '…').0 == "."
+    and unicode.trim_where(rest, is_punctuation).char_list() is [letter]
+    and unicode.is_letter(letter)
 }
 
 // Returns the words from the ogre's side, so that "my house" becomes "your house".
