@@ -709,6 +709,26 @@ test "any other a is an article, and the ogre doesn't guess past an initial" wit
   expect has_in_order(heard[2], ["Ah yes, \"A. London\"", "(Say someone, food"])
 }
 
+test "a closing mark doesn't hide a sort or a question, and so spend my correction" with scenarios {
+  heard = replies_to([
+    "home Susan (someone)…",
+    "fear the Moon？",
+    "fear the Moon (far)？",
+    "home？",
+    "fear the big apple (far)。",
+  ])
+
+  expect heard[0].contains("already holding \"Susan\" in my FEAR hand.")
+  expect heard[1..3].all(reply => reply.trim() == story.only_asking)
+  expect heard[3].contains("\"fried bananas\"")
+  expect heard[..4].all(reply => not reply.contains("Crossroads"))
+  expect has_in_order(heard[4], [
+    "Crossroads 2",
+    "| SUPPER . xx far away the big apple |",
+    "Fondness 4, grudges 4.",
+  ])
+}
+
 fn first_parade_on_each_route() -> List<Int> {
   var first = Map<Route, Int>()
   for parade in 0..3000 { _ = first.get_or_insert(route.draw(parade), parade) }
