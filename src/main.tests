@@ -278,7 +278,7 @@ test "whatever would end my turn, as a question it only gets me asked again" wit
   (typed, line) = each(turn_endings)
   so_far = play_from_first_crossroads(typed).cut_text(" OGRE (waving").0
   unasked = play_from_first_crossroads("{typed}{line}\n")
-  for mark in ["?", " ? ", "?!", "!?", "?\"", "?” !", "?\u{200b}"] {
+  for mark in ["?", " ? ", "?!", "!?", "?\"", "?” !", "?\u{200b}", "？", " ？ ", "？！"] {
     printed = play_from_first_crossroads("{typed}{line}{mark}\n{line}\n")
     (before, some(resumed)) =
       printed.cut_text("without the question mark.)") else panic("it wasn't taken for a question")

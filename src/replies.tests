@@ -140,6 +140,16 @@ test "any correction may end with a sort, which isn't part of its words" {
   expect read_move(line + brackets) == correction(hand, words, sort)
 }
 
+test "after a sort, any closing mark works as a full stop does" {
+  words = "Zork ({each(spellings).0})"
+  closing = each("_", " _", "__", "_ ", "._", "_\"").replace("_", each("!", "…", "。", "！"))
+  for start in ["home ", "you live in ", "what if home ", "typo home "] {
+    expect read_move(start + words + closing) == read_move("{start}{words}.")
+  }
+
+  expect read_correction(:home, words + closing) == read_correction(:home, "{words}.")
+}
+
 test "any other brackets are part of the words" {
   words = each(
     "X (again)",
@@ -296,6 +306,34 @@ test "look and board show the board, as whole lines" {
   expect read_move(asked_any_way(each("Look", "Board"))) == :talk(:look)
   expect read_move(each("look out", "what is my name again", "what are you")) == :unclear
   expect read_move("name look") == correction(:name, "look")
+}
+
+test "any line is read the same with either question mark" (words: Text) {
+  lines: List<Text> = [
+    "",
+    "home",
+    "go on",
+    "hint",
+    "help",
+    "who am I",
+    "typo",
+    "home (far)",
+    "what if I walk on",
+    "home {words}",
+    "home {words} (far)",
+    "typo home {words}",
+    "what about {words}",
+    "what if home {words}",
+    "what if home {words} (far)",
+  ]
+
+  for line in lines {
+    for marks in ["?", " ? ", "??", "?!", "!?", "?\"", "'?'"] {
+      wide = line + marks.replace("?", "？")
+      expect read_move(wide) == read_move(line + marks)
+      expect is_command(wide, "help") == is_command(line + marks, "help")
+    }
+  }
 }
 
 test "a hint can be asked for" { expect read_move("Hint?") == :hint }
