@@ -19,7 +19,8 @@
 5. However I answered and whatever the route, careful talk can still win after the first spin.
 6. When it quotes me, the words are mine, even though it has the question wrong.
 7. The joke is on the ogre, and never on the ceremony or the people who keep it.
-8. A question between spins never changes an answer or a feeling, and never ends my turn.
+8. A question between spins, with either question mark, never changes an answer or a feeling, and
+   never ends my turn.
 9. Words keep one sort for the whole game, whatever I put in brackets and however I respell them.
 10. If the game can still be won, following Kadek's hints from there wins it.
 11. Talk is free: leave it all out of a game, and every real board, every hint and the ending are
@@ -41,9 +42,11 @@
 - Every answer is someone, food, a fright, nearby or far away. Unless I say which, the ogre guesses
   if it knows every word that matters. Otherwise it asks, and believes the reply. It also asks about
   a food or a fright with a capital, such as Bath, since that may be a name.
-- A correction's sort may be spelled as on the board, in any case, and a full stop or the like may
-  follow it. It also works in my reply after I've named only a hand. Any other brackets, and all
-  those in the opening answers, are part of my words. A sort with no words before it is no answer.
+- A correction's sort may be spelled as on the board, in any case, and closing marks may follow it.
+  It also works in my reply after I've named only a hand. Any other brackets, and all those in the
+  opening answers, are part of my words. A sort with no words before it is no answer.
+- The closing marks are `. , ! ? ; : = … 。 ！ ？` and double quotation marks. If my words themselves
+  end in `…`, `。`, `！` or `？`, they keep it.
 - If my brackets disagree with words that it has held, it refuses and says what sort they are.
 - In the opening questions, a name is always someone, and it never asks about the supper or the
   fear. If it doesn't know them, they're food and a fright.
@@ -59,10 +62,11 @@
 - Replaced words don't count toward the ending unless they're said again.
 - Besides an empty line, `walk`, `walk on`, `go`, `go on`, `next`, `pass`, `skip`, `spin`, `ok` and
   `okay` walk on. Any line but a command sets off for the first crossroads.
-- A line is a question if it ends in `?`, ignoring any spaces, `!`, quotation marks and invisible
-  characters after that. If it would otherwise correct, fix a typo or walk on, I'm told to say it
-  without the question mark. That goes for the ogre's follow-up prompts between spins too. But where
-  I'm offered a correction, a hand's name with the mark, such as `home?`, asks about that hand.
+- A line is a question if it ends in `?` or `？`, ignoring any spaces, `!`, `！`, quotation marks and
+  invisible characters after that. If it would otherwise correct, fix a typo or walk on, I'm told to
+  say it without the question mark. That goes for the ogre's follow-up prompts between spins too.
+  But where I'm offered a correction, a hand's name with the mark, such as `home?`, asks about that
+  hand.
 - `help`, `rules`, `quit`, `exit`, `bye` and `goodbye` are commands at every prompt, when they're
   the whole line, even as a question. Quitting, the end of the input and all three endings exit
   with 0.

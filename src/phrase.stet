@@ -38,21 +38,32 @@ fn is_quotation_mark(c: Char) -> Bool {
   is_double_quote(c) or c is '\'' | '‘' | '’' | '‚' | '«' | '»' | '‹' | '›' | '」' | '』'
 }
 
+fn is_question_mark(c: Char) -> Bool { c is '?' | '？' }
+
+// Returns the text without the marks that close it, however they're spaced.
+pub fn without_closing_marks(text: Str) -> Str {
+  unicode.split_suffix_where(text, c => {
+    is_padding(c) or is_question_mark(c) or c is '…' | '。' | '！' or is_blank(c)
+  }).0
+}
+
+fn is_blank(c: Char) -> Bool { c.is_space() or unicode.is_default_ignorable(c) }
+
 pub fn is_question(line: Str) -> Bool { before_question_mark(line) is not none }
 
-// Returns none unless the line ends in ?, apart from any spaces, ! and quotation marks.
+// Returns none unless the line ends in ? or ？, apart from any spaces, !, ！ and quotation marks.
 pub fn before_question_mark(line: Str) -> Str? {
   (asked, marks) = unicode.split_suffix_where(line, c => {
-    c is '?' | '!' or c.is_space() or is_quotation_mark(c) or unicode.is_default_ignorable(c)
+    is_question_mark(c) or c is '!' | '！' or is_quotation_mark(c) or is_blank(c)
   })
 
-  if marks.has('?') { asked } else { none }
+  if marks.chars.any(is_question_mark) { asked } else { none }
 }
 
 // Turns a question into a statement. It keeps any quotation marks, which may close a nickname.
 pub fn without_question_mark(line: Str) -> Text {
   asked = before_question_mark(line) else return line
-  (kept, some(rest)) = line[asked.size..].cut('?') else panic("a question has its mark")
+  (kept, rest) = unicode.split_prefix_where(line[asked.size..], c => not is_question_mark(c))
   "{asked}{kept}{without_chars(rest, c => not is_quotation_mark(c))}"
 }
 

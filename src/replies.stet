@@ -3,7 +3,8 @@ import unicode
 import ./hands { Hand }
 import ./memory { Kind }
 import ./phrase {
-  Phrase, bare, before_question_mark, is_question, split_words, without_question_mark,
+  Phrase, bare, before_question_mark, is_question, split_words, without_closing_marks,
+  without_question_mark,
 }
 
 // What a correction puts in a hand, and the sort of thing that it is, if the player said.
@@ -89,7 +90,9 @@ fn is_one_of(words: [Text], choices: Str) -> Bool {
 }
 
 // Returns true if the line is this command and nothing more.
-pub fn is_command(line: Str, command: Str) -> Bool { is_one_of(split_words(line), command) }
+pub fn is_command(line: Str, command: Str) -> Bool {
+  is_one_of(split_words(before_question_mark(line) else line), command)
+}
 
 // Picks out the answer to a hand's question, such as "the Moon" from "You live on the Moon."
 pub fn read_answer(hand: Hand, line: Str) -> Phrase? {
@@ -116,7 +119,7 @@ fn split_sort(words: [Text]) -> (List<Text>, Kind?) {
   joined = words.join(" ")
   if joined.cut_last('(') is (before, some(rest))
       and rest.cut(')') is (inside, some(after))
-      and bare(after).is_empty()
+      and without_closing_marks(after).is_empty()
       and sort_named(inside.trim().lower_ascii()) is some(sort) {
     return (split_words(before), sort)
   }
@@ -142,12 +145,11 @@ pub fn read_move(line: Str) -> Move {
 
   if talk_in(line) is some(talk) { return :talk(talk) }
 
-  move = move_in(line)
-  asked = before_question_mark(line) else return move
+  asked = before_question_mark(line) else return move_in(line)
+  if asked.is_empty() { return :unclear }  // "?" by itself isn't meant as an empty line.
 
-  // "go on ?" is only a move without its mark, and "?" by itself isn't meant as an empty line.
-  would_act = move.acts() or (not asked.is_empty() and move_in(asked).acts())
-  if would_act { :only_asking } else { move }
+  move = move_in(asked)
+  if move.acts() { :only_asking } else { move }
 }
 
 fn move_in(line: Str) -> Move {
