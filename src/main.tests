@@ -729,6 +729,50 @@ test "a closing mark doesn't hide a sort or a question, and so spend my correcti
   ])
 }
 
+// Returns true if the ogre says where the words are, and Kadek then tells their story.
+fn tells_story(reply: Str, words: Str, place: Str, totals: Str) -> Bool {
+  has_in_order(reply, [place, "what really happened to \"{words}\"", "In all: {totals}."])
+}
+
+test "what about finds words as I typed them, or as the ogre said them" with scenarios {
+  heard = replies_to([
+    "you live in a cake",
+    "what about your house",
+    "what about at your house (near)?",
+    "what about in a cake",
+    "what about Susan (far)",
+    "what about your castle",
+  ])
+
+  for reply in heard[1..=2] {
+    expect tells_story(reply, "my house", "FEAR hand", "fondness 1, grudges 1")
+  }
+
+  expect tells_story(heard[3], "a cake", "NAME hand", "fondness 2, grudges 0")
+  expect tells_story(heard[4], "Susan", "SUPPER hand", "fondness 1, grudges 1")
+  expect has_in_order(heard[5], ["OGRE (bluffing)", "\"your castle\"", "never held those words"])
+}
+
+test "my very words come first, and then the first hand that fits" with scenarios {
+  heard = replies_to([
+    "home our house",
+    "what about your house",
+    "what about my house",
+    "supper your house",
+    "what about your house",
+  ])
+
+  expect tells_story(heard[1], "our house", "NAME hand", "fondness 1, grudges 0")
+  expect tells_story(heard[2], "my house", "FEAR hand", "fondness 1, grudges 1")
+  expect heard[3].contains("Crossroads 3") and not heard[3].contains("remembering")
+  expect tells_story(heard[4], "your house", "NAME hand", "fondness 1, grudges 1")
+}
+
+test "words that were put down are found as the ogre said them" with scenarios {
+  heard = replies_to(["name rice", "what about your house"])
+  expect tells_story(heard[1], "my house", "I put that down", "fondness 1, grudges 0")
+}
+
 fn first_parade_on_each_route() -> List<Int> {
   var first = Map<Route, Int>()
   for parade in 0..3000 { _ = first.get_or_insert(route.draw(parade), parade) }
