@@ -4,9 +4,11 @@ import server/scenarios { run_command }
 import ./hands { Hand }
 import ./lexicon
 import ./memory { Kind }
-import ./phrase { capitalized }
+import ./phrase { Phrase, capitalized }
 import ./referee { Detour, Referee, Saying }
+import ./retorts
 import ./route { Route }
+import ./samples { phrase_of }
 import ./story
 import ./walk { Ending }
 
@@ -771,6 +773,41 @@ test "my very words come first, and then the first hand that fits" with scenario
 test "words that were put down are found as the ogre said them" with scenarios {
   heard = replies_to(["name rice", "what about your house"])
   expect tells_story(heard[1], "my house", "I put that down", "fondness 1, grudges 0")
+}
+
+// Returns the words as they're spelled, and as they stand in each of the ogre's retorts.
+fn ways_it_says(words: Phrase) -> Set<Text> {
+  var ways = Set.of([words.words])
+  for hand in Hand.all {
+    for kind in Kind.all {
+      patterns = retorts.about(hand, kind, phrase_of("Xyzzy"))
+      for at, retort in retorts.about(hand, kind, words) {
+        (before, some(after)) = patterns[at].cut_text("Xyzzy") else panic("it has no words")
+        ways.add(retort.trim_prefix(before).trim_suffix(after))
+      }
+    }
+  }
+
+  ways
+}
+
+test "Kadek knows any words, held or put down, however they're said" (middle: Text, seed: Int)
+    with scenarios {
+  var rng = random.new(seed), questions = List<Text>()
+  start = pick(edit rng, ["my", "Our", "in your", "the", "A. (me)", "ılık"])
+  end = pick(edit rng, ["you", "myself", "(far)", "'who?'", "ışık"])
+  supper = phrase_of("{start} {middle} {end}")
+  for way in ways_it_says(supper) {
+    for lead in ["", pick(edit rng, ["in ", "On ", "at ", "OF "])] {
+      for sort in ["", " ({pick(edit rng, Kind.all).label})"] {
+        questions.push("what about {lead}{way}{sort}{pick(edit rng, ["", "?", "？", "…"])}\n")
+      }
+    }
+  }
+
+  asked = questions.join("")
+  printed = play("Susan\n{supper.words}\ngeese\nMars\n\n{asked}home rice\n{asked}")
+  expect printed.count("what really happened to \"{supper.words}\"") == 2 * questions.size
 }
 
 fn first_parade_on_each_route() -> List<Int> {

@@ -69,6 +69,10 @@ pub table Saying | words: Str      | kind: Kind? {
   xyzzy          | "your XYZZY"    | none
 }
 
+fn Saying.ways_to_ask(self) -> List<Text> {
+  [@words.upper_ascii(), "in {phrase_of(@words).echo()} (far)"]
+}
+
 // Lines that mustn't cost the player anything.
 pub type Detour =
   | small_talk
@@ -322,12 +326,12 @@ pub fn Referee.take_detour(edit self, detour: Detour) {
       expect speech.contains(answer.quoted())
         and topic(hand).split('|').any(sign => speech.contains(sign))
     }
-    :ask_about_words(saying) => {
-      @move("what about {saying.words.upper_ascii()}?")
+    :ask_about_words(saying) => for words in saying.ways_to_ask() {
+      @move("what about {words}?")
       if @recall(saying) is some(answer) {
         @hear_both_stories(answer)
       } else {
-        expect @speech("bluffing").contains("\"{saying.words.upper_ascii()}\"")
+        expect @speech("bluffing").contains("\"{words}\"")
         expect @next().starts_with("Kadek shakes his head. \"He's bluffing.")
       }
     }
