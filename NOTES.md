@@ -30,6 +30,8 @@
 13. The story of any words adds up to exactly their fondness and grudges.
 14. Fixing a typo never uses my turn.
 15. Fixing a typo changes nothing on the board but the words shown for that hand.
+16. Kadek never denies words that the ogre remembers, when I ask in their present spelling or as the
+    ogre says them back.
 
 ## Other rules that a player would notice
 
@@ -88,7 +90,11 @@
   arrived in a hand or were put down, and their totals. The ogre owns up to any fondness and any
   grudge, whichever is greater. It bluffs about words that it never held, and Kadek says so, unless
   they're a hand's name, when it answers for that hand.
-- A line that begins with the word `why`, even as `why's`, does the same for the held words with the
+- If I ask about neither the same words nor a hand's name, `what about` allows for any sort in
+  brackets at the end, one leading `in`, `on`, `at` or `of`, and the words as the ogre says them
+  back, alone or together. It takes the first that fit of NAME, FEAR, SUPPER, HOME, or else any that
+  were put down, and quotes their own spelling. In a correction, `your house` isn't `my house`.
+, even as `why's`, does the same for the held words with the
   most grudges. Ties go to the first of NAME, FEAR, SUPPER, HOME. With no grudges in its hands, the
   ogre boasts.
 - `what if` takes any one-line correction, or any way to walk on, with or without `I` before it.

@@ -359,15 +359,17 @@ fn answer_talk(walk: Walk, talk: Talk, edit voice: Voice) {
           and Hand.from_name(phrase.key) == hand))
   }
 
-  // Both stories are about the words that were asked about, and it bluffs only if it never held
-  // them.
+  // Both stories are about the words that were asked about, and it bluffs only if none that it
+  // remembers fit.
   claim before Voice.reminisce(_, memory, holder) {
     is_subject(memory, walk.ogre, talk) and holder == walk.ogre.hand_with(memory.phrase.key)
   }
 
   claim before screen.true_story(memory) { is_subject(memory, walk.ogre, talk) }
   claim before Voice.bluff(_, phrase) {
-    talk == :about_words(phrase) and walk.ogre.recall(phrase.key) is none
+    talk == :about_words(phrase)
+      and walk.ogre.recall(phrase.key) is none
+      and walk.ogre.first_fit(replies.readings(phrase)) is none
   }
 
   claim before Voice.boast(_) { talk == :why and walk.ogre.sorest_hand() is none }
@@ -389,7 +391,11 @@ fn answer_talk(walk: Walk, talk: Talk, edit voice: Voice) {
 
 spec fn is_subject(memory: Memory, ogre: Ogre, talk: Talk) -> Bool {
   match talk {
-    :about_words(phrase) => ogre.recall(phrase.key) == memory
+    :about_words(phrase) => match ogre.recall(phrase.key) {
+      some(same_words) => same_words == memory
+      none =>
+        Hand.from_name(phrase.key) is none and ogre.first_fit(replies.readings(phrase)) == memory
+    }
     :why => ogre.sorest_hand() is some(hand) and ogre.holding(hand) == memory
     else => false
   }
@@ -400,6 +406,8 @@ fn talk_about(ogre: Ogre, phrase: Phrase, edit voice: Voice) {
     tell_both_stories(ogre, memory, edit voice)
   } else if Hand.from_name(phrase.key) is some(hand) {
     speak(voice.tell(hand, ogre.holding(hand)))
+  } else if ogre.first_fit(replies.readings(phrase)) is some(memory) {
+    tell_both_stories(ogre, memory, edit voice)
   } else {
     speak(voice.bluff(phrase))
     narrate(story.calls_the_bluff)

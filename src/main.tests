@@ -782,8 +782,10 @@ fn ways_it_says(words: Phrase) -> Set<Text> {
     for kind in Kind.all {
       patterns = retorts.about(hand, kind, phrase_of("Xyzzy"))
       for at, retort in retorts.about(hand, kind, words) {
-        (before, some(after)) = patterns[at].cut_text("Xyzzy") else panic("it has no words")
-        ways.add(retort.trim_prefix(before).trim_suffix(after))
+        // A retort may have the words more than once.
+        around = patterns[at].split_text("Xyzzy").list()
+        size = (retort.size - around.sum(part => part.size)) / (around.size - 1)
+        ways.add(retort[around[0].size..][..size])
       }
     }
   }

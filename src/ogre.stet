@@ -86,6 +86,33 @@ pub fn Ogre.spare_answers(self) -> List<Memory> {
   @put_down.values().filter(memory => @hand_with(memory.phrase.key) is none)
 }
 
+// Returns the words that fit one of these keys, from the first hand that has any, or else put down.
+pub fn Ogre.first_fit(self, keys: [Text]) -> Memory? {
+  claim if result is some(found) {
+    found.phrase.fits(keys) and @recall(found.phrase.key) == found
+  }
+
+  // No hand is passed over for a later one, or for words that were put down.
+  claim every hand: Hand {
+    if @holding(hand).phrase.fits(keys) {
+      result is some(found)
+        and @hand_with(found.phrase.key) is some(first)
+        and Int(first) <= Int(hand)
+    }
+  }
+
+  // It overlooks nothing that it remembers.
+  claim every key: Text {
+    if @recall(key) is some(memory) and memory.phrase.fits(keys) { result is not none }
+  }
+
+  if Hand.all.first_where(hand => @holding(hand).phrase.fits(keys)) is some(first) {
+    return @holding(first)
+  }
+
+  @spare_answers().first_where(memory => memory.phrase.fits(keys))
+}
+
 // Returns how far fondness outweighs grudges, over the four answers that it holds.
 pub fn Ogre.cheer(self) -> Int { @held.sum(memory => memory.cheer()) }
 

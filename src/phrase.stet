@@ -160,6 +160,15 @@ fn from_other_side(word: Str) -> Text {
 // Returns the words as a form of address, such as "Fried Bananas".
 pub fn Phrase.as_name(self) -> Text { @with_each_word(word => capitalized(word)) }
 
+// Returns true if the words have one of these keys, as they're spelled or as they're said back.
+// Even a capital can change the key, since that of the dotless ı is I.
+pub fn Phrase.fits(self, keys: [Text]) -> Bool {
+  echo = @echo()
+  keys.has(@key) or [capitalized(echo), echo, @as_name()].any(said => {
+    Phrase.of(split_words(said)) is some(heard) and keys.has(heard.key)
+  })
+}
+
 pub fn capitalized(text: Str) -> Text {
   var rest = text
   first = rest.next_char() else return ""

@@ -46,6 +46,7 @@ fn Move.acts(self) -> Bool { self is :walk_on | :correct(_, _) | :fix_typo(_, _)
 const ways_to_change = "correct|change"
 const interjections = "no|actually|well|um|oh|{ways_to_change}"
 const ways_to_walk_on = "walk|walk on|go|go on|next|pass|skip|spin|ok|okay"
+const prepositions = "in|on|at|of"
 
 const ways_to_be_afraid: List<Text> = ["afraid of", "scared of", "frightened of"]
 
@@ -206,6 +207,14 @@ fn talk_in(line: Str) -> Talk? {
       if ways_to_be_afraid.has(afraid) { :about_hand(:fear) } else { none }
     }
   }
+}
+
+// Returns the keys that "what about" these words may mean, with or without a sort and a first "in".
+pub fn readings(asked: Phrase) -> List<Text> {
+  whole = split_words(asked.words)
+  (unsorted, _) = split_sort(whole)
+  shorter = [without(whole, prepositions), unsorted[..], without(unsorted, prepositions)]
+  [asked.key] + shorter.filter_map(words => Phrase.of(words)?.key)
 }
 
 fn plan_in(words: [Text]) -> Plan? {
