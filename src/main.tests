@@ -812,6 +812,20 @@ test "Kadek knows any words, held or put down, however they're said" (middle: Te
   expect printed.count("what really happened to \"{supper.words}\"") == 2 * questions.size
 }
 
+test "help ? isn't my name, and quit ? doesn't set off" with scenarios {
+  printed = play("help ?\nHelp Me !\n")
+  expect has_in_order(printed, ["your name?", "TO WIN", "your name?", "Help Me! A fine"])
+  expect play("{honest_answers}quit ?\n\n") == play(honest_answers)
+}
+
+test "between spins, I can leave a space before my closing mark" with scenarios {
+  heard = replies_to(["hint ?", "go on ?", "go on !", "quit !", ""])
+  expect heard[0].contains("Kadek counts on his fingers")
+  expect heard[1].trim() == story.only_asking
+  expect heard[2].contains("Crossroads 2")
+  expect heard.size == 4 and heard[3].trim().starts_with("OGRE (waving all four hands)")
+}
+
 fn first_parade_on_each_route() -> List<Int> {
   var first = Map<Route, Int>()
   for parade in 0..3000 { _ = first.get_or_insert(route.draw(parade), parade) }
