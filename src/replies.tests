@@ -343,6 +343,29 @@ test "a command has to be the whole line" {
   expect not is_command("quit sulking", "quit")
 }
 
+const closing_marks: List<Text> = [
+  ".", ",", "!", "?", ";", ":", "=", "\"", "”", "…", "。", "！", "？",
+]
+
+test "however its closing marks are spaced, a command, hint or way to walk on is just that" {
+  marks = [each(closing_marks), each(closing_marks + [""])]
+  for gap in ["", " ", "  \t", "\u{a0}", "\u{202f}", "\u{3000}"] {
+    closing = gap + marks.join(gap)
+    for command in ["help", "rules", "quit", "exit", "bye", "goodbye"] {
+      expect is_command(command + closing, command)
+      expect not is_command("{command}{closing} me{closing}", command)
+    }
+
+    expect read_move("hint{closing}") == :hint
+    for way in ways_to_walk_on.split('|') {
+      expect read_move(way + closing) == if is_question(closing) { :only_asking } else { :walk_on }
+      expect read_move("what if I {way}{closing}") == :talk(:what_if(:walk_on))
+    }
+
+    expect read_move(closing) == :unclear
+  }
+}
+
 test "any line can be read" (line: Text, hand: Hand) {
   if read_answer(hand, line) is some(said) { expect not said.words.is_empty() }
   typed = "{hand.name} {line}" + each("", "?", " (far)")
