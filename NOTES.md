@@ -32,6 +32,8 @@
 15. Fixing a typo changes nothing on the board but the words shown for that hand.
 16. Kadek never denies words that the ogre remembers, when I ask in their present spelling or as the
     ogre says them back.
+17. A command that's the whole line is never taken for my answer, however its closing marks are
+    spaced.
 
 ## Other rules that a player would notice
 
@@ -47,8 +49,9 @@
 - A correction's sort may be spelled as on the board, in any case, and closing marks may follow it.
   It also works in my reply after I've named only a hand. Any other brackets, and all those in the
   opening answers, are part of my words. A sort with no words before it is no answer.
-- The closing marks are `. , ! ? ; : = … 。 ！ ？` and double quotation marks. If my words themselves
-  end in `…`, `。`, `！` or `？`, they keep it.
+- The closing marks are `. , ! ? ; : = … 。 ！ ？` and double quotation marks. With or without
+  spaces, they may follow a command, `hint` or a way to walk on. If an answer's own words end in
+  `…`, `。`, `！` or `？`, they keep it.
 - If my brackets disagree with words that it has held, it refuses and says what sort they are.
 - In the opening questions, a name is always someone, and it never asks about the supper or the
   fear. If it doesn't know them, they're food and a fright.

@@ -90,9 +90,14 @@ fn is_one_of(words: [Text], choices: Str) -> Bool {
   choices.split('|').has(words.map(word => bare(word)).join(" "))
 }
 
+// Like `is_one_of`, but for words that end the line, so any closing marks may follow them.
+fn is_just(words: [Text], choices: Str) -> Bool {
+  is_one_of(split_words(without_closing_marks(words.join(" "))), choices)
+}
+
 // Returns true if the line is this command and nothing more.
 pub fn is_command(line: Str, command: Str) -> Bool {
-  is_one_of(split_words(before_question_mark(line) else line), command)
+  is_just(split_words(before_question_mark(line) else line), command)
 }
 
 // Picks out the answer to a hand's question, such as "the Moon" from "You live on the Moon."
@@ -155,8 +160,8 @@ pub fn read_move(line: Str) -> Move {
 
 fn move_in(line: Str) -> Move {
   words = split_words(with_space_after_label(line))
-  if words.is_empty() or is_one_of(words, ways_to_walk_on) { return :walk_on }
-  if is_one_of(words, "hint") { return :hint }
+  if words.is_empty() or is_just(words, ways_to_walk_on) { return :walk_on }
+  if is_just(words, "hint") { return :hint }
   if match_length(words, "typo") is some(length) {
     (hand, spelling) = whole_correction_in(words[length..]) else return :unfinished_typo
     return :fix_typo(hand, spelling)
@@ -218,7 +223,7 @@ pub fn readings(asked: Phrase) -> List<Text> {
 }
 
 fn plan_in(words: [Text]) -> Plan? {
-  if is_one_of(without(words, "i"), ways_to_walk_on) { return :walk_on }
+  if is_just(without(words, "i"), ways_to_walk_on) { return :walk_on }
   (hand, said) = try whole_correction_in(words)
   :correct(hand, said)
 }
