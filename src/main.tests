@@ -826,6 +826,18 @@ test "between spins, I can leave a space before my closing mark" with scenarios 
   expect heard.size == 4 and heard[3].trim().starts_with("OGRE (waving all four hands)")
 }
 
+test "an arrow after a hand's name is dropped whole" with scenarios {
+  line = each("home => Mars", "home ->Mars", "home --> Mars", "home → Mars")
+  expect has_in_order(replies_to([line])[0], ["Crossroads 2", "| NAME + . far away Mars |"])
+}
+
+test "a plan or a typo fix loses its arrow too, but <3 keeps its point" with scenarios {
+  heard = replies_to(["what if home => Mars", "typo home =>baked bananas", "name <3 (someone)"])
+  expect has_in_order(heard[0], ["| HOME", "far away Mars | Fondness 7, grudges 8.", "in a huff"])
+  expect heard[1].contains("\"baked bananas\"")
+  expect heard[2].contains("someone <3 |")
+}
+
 fn first_parade_on_each_route() -> List<Int> {
   var first = Map<Route, Int>()
   for parade in 0..3000 { _ = first.get_or_insert(route.draw(parade), parade) }
