@@ -107,6 +107,24 @@ test "whatever joins a hand to its new words, the correction has just those word
   expect read_move(start.replace("_", hand.name) + link + words) == correction(hand, words)
 }
 
+test "wherever I name a hand, an arrow after it makes no difference" {
+  hand = each(Hand.all)
+  arrow = each("=>", "->", "-->", "→") + each("", " ")
+  for rest in awkward_answers + ["", "(far)", "on Mars (far)", "<3", ">_<", "-1", "X → Y", "X?"] {
+    for start in ["_ ", "_: ", "No, _ ", "what if _ ", "typo _ "] {
+      named = start.replace("_", hand.name)
+      expect read_move(named + arrow + rest) == read_move(named + rest)
+    }
+
+    for opener in openers(hand).split('|') {
+      (pointed, plain) = ("{opener} {arrow}{rest}", "{opener} {rest}")
+      expect read_move(pointed) == read_move(plain)
+      expect read_correction(hand, pointed) == read_correction(hand, plain)
+      expect read_answer(hand, pointed) == read_answer(hand, plain)
+    }
+  }
+}
+
 test "scared of and frightened of work wherever afraid of does" {
   start = each("You are ", "you're ", "you should be ", "Be ", "")
   line = "{start}{each("afraid", "scared", "FRIGHTENED")} of geese"
