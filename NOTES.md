@@ -80,6 +80,9 @@
   can reach one. A hint comes within a second.
 - If old words would be misread after their hand, as in `home in a pickle`, the hint also gives a
   line to type, with the words in square brackets.
+- One `=>`, `->`, `-->` or `→` is dropped whole, with or without a space after it, if it comes
+  straight after a hand's name and a space. That includes `what if`, `typo`, and other ways to name
+  a hand, such as `call me` and `you live`.
 - `scared of` and `frightened of` work wherever `afraid of` does.
 - At the first question, `hi`, `hello` or `hey` is dropped if `I'm`, `I am`, `it's`, `it is`,
   `my name` or `call me` follows. `Hello Kitty` stays whole. Between spins, `I'm ...` corrects

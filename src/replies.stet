@@ -48,6 +48,8 @@ const interjections = "no|actually|well|um|oh|{ways_to_change}"
 const ways_to_walk_on = "walk|walk on|go|go on|next|pass|skip|spin|ok|okay"
 const prepositions = "in|on|at|of"
 
+const arrows: List<Text> = ["=>", "->", "-->", "→"]
+
 const ways_to_be_afraid: List<Text> = ["afraid of", "scared of", "frightened of"]
 
 const fear_openers = "your fear|you fear|you should fear|"
@@ -104,7 +106,19 @@ pub fn is_command(line: Str, command: Str) -> Bool {
 pub fn read_answer(hand: Hand, line: Str) -> Phrase? {
   words = split_words(line)
   sentence = if hand == :name { without_greeting(words) } else { words[..] }
-  answer_in(hand, without(sentence, openers(hand)))
+  answer_in(hand, without_opener(hand, sentence))
+}
+
+fn without_opener(hand: Hand, words: [Text]) -> List<Text> {
+  length = match_length(words, openers(hand)) else return words
+  after_arrow(words[length..]) else words[length..]
+}
+
+// Returns none unless the words begin with an arrow, which needs no space after it.
+fn after_arrow(words: [Text]) -> List<Text>? {
+  first = try words.first()
+  arrow = try arrows.first_where(each => first.starts_with(each))
+  split_words(first[arrow.size..]) + words[1..]
 }
 
 // Drops the greeting in "Hi, I'm Tom", but not in "Hello Kitty".
@@ -116,7 +130,7 @@ fn without_greeting(words: [Text]) -> [Text] {
 
 // Like `read_answer`, but for a correction, which may end with a sort.
 pub fn read_correction(hand: Hand, line: Str) -> NewWords? {
-  (words, sort) = split_sort(without(split_words(line), openers(hand)))
+  (words, sort) = split_sort(without_opener(hand, split_words(line)))
   NewWords { phrase: try answer_in(hand, words), sort }
 }
 
@@ -175,7 +189,8 @@ fn correction_in(words: [Text]) -> Move {
   is_change = match_length(words, ways_to_change) is not none
   for hand in Hand.all {
     length = match_length(sentence, "{hand.name}|{openers(hand)}") else continue
-    (answer, sort) = split_sort(without_joiner(sentence[length..], is_change))
+    rest = sentence[length..]
+    (answer, sort) = split_sort(after_arrow(rest) else without_joiner(rest, is_change))
     if answer_in(hand, answer) is some(said) {
       return :correct(hand, NewWords { phrase: said, sort })
     }
