@@ -98,8 +98,8 @@ test "a hint names its own hand and sort of thing" {
 }
 
 test "typing old words as a hint gives them brings back just those words" (middle: Text) {
-  for start in ["", "in ", "of ", "I am ", "it's ", "- is ", "\"on\" "] {
-    for end in ["", " for supper", " (far)", " \"who?\"", " 'why?'"] {
+  for start in ["", "in ", "of ", "I am ", "it's ", "- is ", "\"on\" ", "→ "] {
+    for end in ["", " for supper", " (far)", " \"who?\"", " 'why?'", "？", " (far)…"] {
       words = phrase_of("{start}X {middle} X{end}")
       for hand in Hand.all {
         told = advice(Hint { correction: (hand, :old_words(words)), ending: :leaves_happily })

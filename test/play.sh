@@ -91,6 +91,17 @@ expect_text 'the right spelling'
 expect_text 'honk D.C.'
 expect_text 'YOU WIN'
 
+# Very long words follow an arrow and an initial, and are asked about as the ogre says them. A great
+# many closing marks don't hide a command.
+printf '%s\n' Susan rice geese Mars '' "home =>A. $honks of my own (far)…" \
+  "what about in A. $honks of your own (near)？" "what about in $honks of your own" \
+  "help $(yes '!' | head -n 50000 | tr '\n' ' ')" |
+  "$PROGRAM" --parade 1 > out
+expect_text 'far away  A. honk'
+expect_text 'In all: fondness 1, grudges 0.'
+expect_text 'never held those words'
+expect_text 'TO WIN'
+
 # The help and the talk fit the screen.
 printf '%s\n' Susan rice geese Mars '' help why 'what if I walk on' 'what if' 'what is Nyepi' \
   typo 'typo home beans' |
