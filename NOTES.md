@@ -2,11 +2,8 @@
 
 ## Open questions about the spec
 
-- **What becomes of the old spelling after `typo`?** We take it to be forgotten, since the words and
-  their feelings now go by the new one. So once `mice` is fixed to `rice`, `what about mice` gets a
-  bluff, and `fear mice` gives new words, with no feelings and a sort of their own.
-- **Can a typo be fixed to words that were put down?** We say no, as for words in another hand. They
-  have their own feelings and sort, which rules 2 and 9 keep. A correction still brings them back.
+- **Do `…`, `。` and `！` close a command too, and not only a sort?** We say yes, so `quit。` leaves
+  and `go on…` walks on, as they do with plain dots. Likewise `？！` ends a question, as `?!` does.
 
 ## Rules that must always hold
 
@@ -17,7 +14,7 @@
    the ogre can't use costs me nothing.
 4. I win exactly when, after the last crossroads, it believes it lives far away and is happy.
 5. However I answered and whatever the route, careful talk can still win after the first spin.
-6. When it quotes me, the words are mine, even though it has the question wrong.
+6. When it quotes me, the words are mine as it read them, even though it has the question wrong.
 7. The joke is on the ogre, and never on the ceremony or the people who keep it.
 8. A question between spins, with either question mark, never changes an answer or a feeling, and
    never ends my turn.
@@ -57,7 +54,8 @@
   fear. If it doesn't know them, they're food and a fright.
 - Answers that differ only in case, outer punctuation, invisible characters or a leading article are
   the same words. The ogre refuses words that it's already holding, and punctuation alone is no
-  answer. `+`, `$` and emoji aren't punctuation, so C++ isn't C, but C# is.
+  answer. `+`, `$` and most emoji aren't punctuation, so C++ isn't C, but C# is. README.md gives the
+  limits: the Turkish I, a few emoji, and a leading `in` or `of`.
 - An `A` or `a` with a single dot straight after it is an initial, and counts just as `J.` does. So
   A. London isn't London, and the ogre doesn't guess its sort. Any other leading `a` is an article.
 - Words that end in two or more single letters, each followed by a dot, keep the last dot, as in
@@ -94,8 +92,8 @@
 - Asked about a hand, the ogre quotes what it holds now, in the mood that those words cause there.
 - `what about` gets the ogre's version, and then Kadek's: a line for each time that the words
   arrived in a hand or were put down, and their totals. The ogre owns up to any fondness and any
-  grudge, whichever is greater. It bluffs about words that it never held, and Kadek says so, unless
-  they're a hand's name, when it answers for that hand.
+  grudge, whichever is greater. It bluffs about words that it doesn't remember, and Kadek says so,
+  unless they're a hand's name, when it answers for that hand.
 - If I ask about neither the same words nor a hand's name, `what about` allows for any sort in
   brackets at the end, one leading `in`, `on`, `at` or `of`, and the words as the ogre says them
   back, alone or together. It takes the first that fit of NAME, FEAR, SUPPER, HOME, or else any that
@@ -103,7 +101,7 @@
 , even as `why's`, does the same for the held words with the
   most grudges. Ties go to the first of NAME, FEAR, SUPPER, HOME. With no grudges in its hands, the
   ogre boasts.
-- `what if` takes any one-line correction, or any way to walk on, with or without `I` before it.
+- `what if` takes any one-line correction or way to walk on. Only walking on may have `I` before it.
   Kadek gives the reasons if it would be refused, asks for brackets if the ogre would ask the sort,
   and shows the form if the hand or the words are missing. New words stay new, and have no sort yet.
 - `hello`, `hi`, `thanks`, `thank you` and `sorry` are manners only as whole lines, and the reply
@@ -114,3 +112,5 @@
 - The ogre takes any spelling, even the one that it has, and insists that it always spelled it so.
   It refuses only one that belongs to other words, held or put down, or brackets with another sort
   than that of the words in the hand. It gives each reason that applies.
+- After a typo fix, the old spelling is forgotten. Once `mice` is fixed to `rice`, `what about mice`
+  gets a bluff, and `fear mice` gives new words, with no feelings and a sort of their own.

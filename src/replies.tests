@@ -33,6 +33,13 @@ test "an answer may begin with the name of its hand" {
   expect answer(:fear, "fear itself") == "fear itself"
 }
 
+test "a leading in or of is kept if I say it twice" {
+  (hand, first, words) = each((Hand.home, "in", "in the dark"), (:fear, "Of", "Of Mice and Men"))
+  expect answer(hand, "{first} {words}") == words
+  expect read_move("typo {hand.name} {first} {words}")
+    == :fix_typo(hand, NewWords { phrase: phrase_of(words), sort: none })
+}
+
 test "a sentence that stops short is no answer" {
   expect answer(:name, each("", "my name is", "...")) is none
 }
