@@ -98,9 +98,9 @@
   brackets at the end, one leading `in`, `on`, `at` or `of`, and the words as the ogre says them
   back, alone or together. It takes the first that fit of NAME, FEAR, SUPPER, HOME, or else any that
   were put down, and quotes their own spelling. In a correction, `your house` isn't `my house`.
-- A line that begins with the word `why`, even as `why's`, does the same for the held words with the
-  most grudges. Ties go to the first of NAME, FEAR, SUPPER, HOME. With no grudges in its hands, the
-  ogre boasts.
+- A line that begins with the word `why`, even as `why's`, gets both stories of the held words with
+  the most grudges. Ties go to the first of NAME, FEAR, SUPPER, HOME. With no grudges in its hands,
+  the ogre boasts.
 - `what if` takes any one-line correction or way to walk on. Only walking on may have `I` before it.
   Kadek gives the reasons if it would be refused, asks for brackets if the ogre would ask the sort,
   and shows the form if the hand or the words are missing. New words stay new, and have no sort yet.
