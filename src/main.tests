@@ -14,10 +14,13 @@ import ./walk { Ending }
 
 const honest_answers = "Susan\nfried bananas\ngeese\nmy house\n"
 
+// Runs the scene on a simulated machine, where each command that it starts is the real main.
+fn with_game_installed(scene: fn()) { scenarios.run(main, autostart: false, scene) }
+
 // Returns what a game prints, with its line breaks made into spaces.
 fn play(input: Str) -> Text {
   var printed = ""
-  scenarios.run(main, autostart: false, () => {
+  with_game_installed(() => {
     result = run_command("--parade 1", input: input)
     expect result.exit_code == 0 and result.stderr == ""
     printed = result.stdout.words().list().join(" ")
@@ -121,7 +124,7 @@ test "help works at every prompt, and the game goes on as it would have" with sc
 }
 
 test "the number that a random parade ends with replays it" (_run: u8) with scenarios {
-  scenarios.run(main, autostart: false, () => {
+  with_game_installed(() => {
     input = honest_answers + "\n".repeat(5)
     first = run_command("", input: input)
     (_, some(parade)) = first.stdout.cut_text("start with ") else panic("no number was given")
@@ -130,14 +133,14 @@ test "the number that a random parade ends with replays it" (_run: u8) with scen
 }
 
 test "without a number, games don't all take the same parade" with scenarios {
-  scenarios.run(main, autostart: false, () => {
+  with_game_installed(() => {
     games = List.filled_by(5, _ => run_command("", input: honest_answers).stdout)
     expect Set.of(games).size > 1
   })
 }
 
 test "a parade that isn't a number is refused before the game starts" with scenarios {
-  scenarios.run(main, autostart: false, () => {
+  with_game_installed(() => {
     result = run_command(each("--parade x", "--parade -1"))
     expect result.exit_code == 2 and result.stdout == "" and result.stderr.contains("--parade")
   })
@@ -210,7 +213,7 @@ test "a sort may follow the words when it asks for them, but not before the walk
 }
 
 test "any food or fright that's written as a name is asked about" with scenarios {
-  scenarios.run(main, autostart: false, () => {
+  with_game_installed(() => {
     for word in lexicon.entries(each(Kind.food, :fright)) {
       input = "Zork\nQuux\nPlugh\nLittle {capitalized(word)}\n"
       expect run_command("", input: input).stdout.contains("(Say someone, food")
@@ -440,7 +443,7 @@ test "why is about the most grudges, and a tie goes to the first hand" with scen
 }
 
 test "with no grudges in its hands it boasts, though it has put one down" with scenarios {
-  scenarios.run(main, autostart: false, () => {
+  with_game_installed(() => {
     printed =
       run_command("--parade 4", input: "{honest_answers}\nwhy\nfear wasps\nwhy\nwhy\n").stdout
     expect has_in_order(printed, ["grudges 1.", "Crossroads 2", "grudges 0.", "OGRE (boasting)"])
@@ -848,7 +851,7 @@ const parades: List<Int> = first_parade_on_each_route()
 
 // Without this, the tests below could be walking the same few routes again and again.
 test "these parades announce all 183 routes" with scenarios {
-  scenarios.run(main, autostart: false, () => {
+  with_game_installed(() => {
     announced = parades.map(parade => referee_at_first_crossroads(parade).announced)
     expect Set.of(announced).size == 183
   })
@@ -862,7 +865,7 @@ test "on every route, initials have just one last dot wherever they're said" wit
     input += "hint\n?\n{pick(edit rng, Hand.all).name} {words} ({pick(edit rng, Kind.all).name})\n"
   }
 
-  scenarios.run(main, autostart: false, () => {
+  with_game_installed(() => {
     games = [input, input.replace(".Z.", ".Z")].map(typed => {
       run_command("--parade {parade}", input: typed).stdout.words().list().join(" ")
     })
@@ -883,7 +886,7 @@ fn referee_at_first_crossroads(parade: Int) -> Referee {
 
 test "on every route, a player who only walks on sees it stay" with scenarios {
   parade = each(parades)
-  scenarios.run(main, autostart: false, () => {
+  with_game_installed(() => {
     var referee = referee_at_first_crossroads(parade)
     expect referee.finish() == :stays
   })
@@ -891,7 +894,7 @@ test "on every route, a player who only walks on sees it stay" with scenarios {
 
 test "on every route, a far home at the last moment gets it to leave" with scenarios {
   parade = each(parades)
-  scenarios.run(main, autostart: false, () => {
+  with_game_installed(() => {
     var referee = referee_at_first_crossroads(parade)
     for _ in 0..3 { referee.walk_on() }
     referee.correct(referee.bound_for(:home), :moon)
@@ -901,7 +904,7 @@ test "on every route, a far home at the last moment gets it to leave" with scena
 
 test "on every route, a careful talker who trusts the announcement wins" with scenarios {
   parade = each(parades)
-  scenarios.run(main, autostart: false, () => {
+  with_game_installed(() => {
     var referee = referee_at_first_crossroads(parade)
     recipe = [(Hand.fear, Saying.wasps), (:supper, :taxes), (:name, :thunder), (:home, :moon)]
     for (goal, saying) in recipe { referee.correct(referee.bound_for(goal), saying) }
@@ -912,7 +915,7 @@ test "on every route, a careful talker who trusts the announcement wins" with sc
 test "new words are the sort that I say, and words that it has held keep theirs" with scenarios {
   sort = each(Kind.all)
   saying = each(Saying.all)
-  scenarios.run(main, autostart: false, () => {
+  with_game_installed(() => {
     var referee = referee_at_first_crossroads(1)
     referee.correct(:fear, :taxes, sort: :near)  // This puts Susan down.
     referee.correct(:name, saying, sort: sort)
@@ -922,7 +925,7 @@ test "new words are the sort that I say, and words that it has held keep theirs"
 
 test "every refusal names the hand that holds the words, before the walk and on it" with scenarios {
   answers = [(Hand.name, Saying.susan), (:supper, :bananas), (:fear, :geese), (:home, :house)]
-  scenarios.run(main, autostart: false, () => {
+  with_game_installed(() => {
     var referee = Referee(1)
     for at, (hand, saying) in answers {
       for (_, earlier) in answers[..at] { expect not referee.introduce(hand, earlier) }
@@ -986,11 +989,11 @@ fn play_at_random(parade: Int, seed: Int) -> Ending {
 
 test "on every route, the rules hold for a player who says anything" with scenarios {
   parade = each(parades)
-  scenarios.run(main, autostart: false, () => { _ = play_at_random(parade, seed: parade) })
+  with_game_installed(() => { _ = play_at_random(parade, seed: parade) })
 }
 
 test "the rules hold in any game" (parade: u32, seed: Int) with scenarios {
-  scenarios.run(main, autostart: false, () => { _ = play_at_random(parade, seed) })
+  with_game_installed(() => { _ = play_at_random(parade, seed) })
 }
 
 // The spellings are often those of other words, or ones that an earlier fix has done away with.
@@ -1004,7 +1007,7 @@ fn fix_typos_at_random(edit referee: Referee, edit rng: random.Rng, sayings: [Sa
 test "on every route, the rules hold for a player who keeps fixing typos" with scenarios {
   parade = each(parades)
   sayings = Saying.all[..8]  // With so few, words are often put down and said again.
-  scenarios.run(main, autostart: false, () => {
+  with_game_installed(() => {
     var referee = Referee(parade), rng = random.new(parade)
     answer_at_random(edit referee, edit rng, sayings)
     while not referee.is_over() {
@@ -1024,7 +1027,7 @@ test "on every route, the rules hold for a player who keeps fixing typos" with s
 test "on every route, the printed hints still win if I fix typos between them" with scenarios {
   parade = each(parades)
   sayings = Saying.all.filter(saying => saying.kind is not none)
-  scenarios.run(main, autostart: false, () => {
+  with_game_installed(() => {
     var referee = referee_at_first_crossroads(parade), rng = random.new(parade)
     for unknown in [Saying.zork, :quux, :plugh, :xyzzy] {
       fix_typos_at_random(edit referee, edit rng, sayings)
@@ -1059,7 +1062,7 @@ fn follow_a_plan(parade: Int, seed: Int) {
 
 test "on every route, a plan that I follow ends just as Kadek showed" with scenarios {
   parade = each(parades)
-  scenarios.run(main, autostart: false, () => {
+  with_game_installed(() => {
     for game in 0..3 { follow_a_plan(parade, seed: 3 * parade + game) }
   })
 }
@@ -1096,7 +1099,7 @@ test "on every route, talk changes nothing else that's printed" with scenarios {
   // If a correction was refused, these get to the end.
   moves += ["", "", "", ""]
   opening = "A.Z.\nB.Z.\nC.Z.\nD.Z.\nfar\n\n"
-  scenarios.run(main, autostart: false, () => {
+  with_game_installed(() => {
     games = ["", "{all_sorts_of_talk}\n"].map(talk => {
       input = opening + moves.map(move => "{talk}{move}\n").join("")
       run_command("--parade {parade}", input: input).stdout
@@ -1113,7 +1116,7 @@ test "on every route, talk changes nothing else that's printed" with scenarios {
 }
 
 test "random play reaches all three endings" with scenarios {
-  scenarios.run(main, autostart: false, () => {
+  with_game_installed(() => {
     var endings = Set<Ending>()
     for seed in 0..40 { endings.add(play_at_random(parade: seed, seed)) }
     expect endings.size == 3
@@ -1122,7 +1125,7 @@ test "random play reaches all three endings" with scenarios {
 
 test "on every route, doing as the printed hints say wins after any answers" with scenarios {
   parade = each(parades)
-  scenarios.run(main, autostart: false, () => {
+  with_game_installed(() => {
     var referee = Referee(parade), rng = random.new(parade)
     answer_at_random(edit referee, edit rng, Saying.all.filter(saying => saying.kind is not none))
     for unknown in [Saying.zork, :quux, :plugh, :xyzzy] { expect referee.follow_hint(unknown) }
@@ -1132,7 +1135,7 @@ test "on every route, doing as the printed hints say wins after any answers" wit
 
 test "on every route, the printed hints foretell the ending after careless talk" with scenarios {
   parade = each(parades)
-  scenarios.run(main, autostart: false, () => {
+  with_game_installed(() => {
     var referee = referee_at_first_crossroads(parade), rng = random.new(parade)
     for saying in [Saying.moon, :wasps] { referee.correct(pick(edit rng, Hand.all), saying) }
     promises = [referee.follow_hint(:zork), referee.follow_hint(:quux)]

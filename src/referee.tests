@@ -53,6 +53,11 @@ table topic(hand: Hand) -> Str {
 
 fn label(hand: Hand) -> Text { hand.name.upper_ascii() }
 
+// Returns what a player types after some words to give their sort, if any.
+fn brackets(sort: Kind?) -> Text {
+  if sort is some(kind) { " ({kind.name})" } else { "" }
+}
+
 // What a player may say, and what it names if the ogre knows it.
 pub table Saying | words: Str      | kind: Kind? {
   susan          | "Susan"         | :someone
@@ -236,9 +241,8 @@ pub fn Referee.correct(
   told: Kind? = none,
   sort: Kind? = none,
 ) {
-  brackets = if sort is some(kind) { " ({kind.name})" } else { "" }
   if @hand_with(saying) is some(holder) {
-    @move("{hand.name} {saying.words.upper_ascii()}{brackets}")
+    @move("{hand.name} {saying.words.upper_ascii()}{brackets(sort)}")
     @hear_refusal(saying.words.upper_ascii(), holder)
     _ = @disputes_sort(@holding(holder), sort)
     return
@@ -246,13 +250,13 @@ pub fn Referee.correct(
 
   earlier = copy @put_down.get(saying)
   answer = if earlier is some(remembered) {
-    @move("{hand.name} ({saying.words.upper_ascii()}){brackets}")
+    @move("{hand.name} ({saying.words.upper_ascii()}){brackets(sort)}")
     if @disputes_sort(remembered, sort) { return }
 
     expect @speech("remembering").starts_with("{remembered.quoted()} again?")
     remembered
   } else {
-    @move("{hand.name} {saying.words}{brackets}")
+    @move("{hand.name} {saying.words}{brackets(sort)}")
     Answer { saying, kind: sort else @identify(saying, told) else return }
   }
 
@@ -277,8 +281,7 @@ fn Referee.disputes_sort(edit self, known: Answer, sort: Kind?) -> Bool {
 
 // Tries to respell a hand's words. Whether or not it's refused, the turn has to go on.
 pub fn Referee.fix_typo(edit self, hand: Hand, saying: Saying, sort: Kind? = none) {
-  brackets = if sort is some(kind) { " ({kind.name})" } else { "" }
-  @move("typo {hand.name} {saying.words}{brackets}")
+  @move("typo {hand.name} {saying.words}{brackets(sort)}")
   answer = @holding(hand)
   var is_refused = false
   if @hand_with(saying) is some(holder) {
@@ -375,8 +378,7 @@ pub data Promise { board: Text, ending: Ending }
 
 // Asks what a correction would lead to. Returns none if it couldn't be made in one line.
 pub fn Referee.try_correction(edit self, hand: Hand, saying: Saying, sort: Kind?) -> Promise? {
-  brackets = if sort is some(kind) { " ({kind.name})" } else { "" }
-  @move("what if {hand.name} {saying.words}{brackets}?")
+  @move("what if {hand.name} {saying.words}{brackets(sort)}?")
   known = @recall(saying) else {
     if sort is not none or saying.kind is not none { return @hear_promise() }
 

@@ -265,14 +265,24 @@ test "I can ask what if I walk on" {
   expect read_move(line + each("", "?", " ?!")) == :talk(:what_if(:walk_on))
 }
 
-test "a plan is read just as the correction would be" (middle: Text) {
+// Returns lines that make a correction in various ways, each with what's read from it.
+fn corrections_around(middle: Str) -> List<(Text, Hand, NewWords)> {
+  var found = List<(Text, Hand, NewWords)>()
   for start in ["name ", "home:on ", "No, you're scared of ", "change supper to "] {
     for end in ["", " D.C.", " \"The Rock\"", " 'Yahoo!'", " for supper", " (far)", " (Food)."] {
       line = "{start}X {middle} X{end}"
       :correct(hand, some(words)) = read_move(line) else panic("it's a correction")
-      for asked in ["what if {line}", "WHAT IF {line}?", "What if, {line}?!"] {
-        expect read_move(asked) == :talk(:what_if(:correct(hand, words)))
-      }
+      found.push((line, hand, words))
+    }
+  }
+
+  found
+}
+
+test "a plan is read just as the correction would be" (middle: Text) {
+  for (line, hand, words) in corrections_around(middle) {
+    for asked in ["what if {line}", "WHAT IF {line}?", "What if, {line}?!"] {
+      expect read_move(asked) == :talk(:what_if(:correct(hand, words)))
     }
   }
 }
@@ -283,17 +293,13 @@ test "there's no plan without a hand and some words" {
 }
 
 test "a typo fix is read just as the correction would be" (middle: Text) {
-  for start in ["name ", "home:on ", "No, you're scared of ", "change supper to "] {
-    for end in ["", " D.C.", " \"The Rock\"", " 'Yahoo!'", " for supper", " (far)", " (Food)."] {
-      line = "{start}X {middle} X{end}"
-      :correct(hand, some(words)) = read_move(line) else panic("it's a correction")
-      for typo in ["typo", "TYPO:", "Typo!"] {
-        expect read_move("{typo} {line}") == :fix_typo(hand, words)
-      }
-
-      expect read_move("typo {line}?") == :only_asking
-      expect read_move("what if typo {line}") == :talk(:what_if(none))
+  for (line, hand, words) in corrections_around(middle) {
+    for typo in ["typo", "TYPO:", "Typo!"] {
+      expect read_move("{typo} {line}") == :fix_typo(hand, words)
     }
+
+    expect read_move("typo {line}?") == :only_asking
+    expect read_move("what if typo {line}") == :talk(:what_if(none))
   }
 }
 
