@@ -1,70 +1,25 @@
-// These tests run the real main on a simulated machine.
+// Lets tests run the real main. Those that do are in games/, with a file for each subject.
 import random
 import server/scenarios { run_command }
 import ./hands { Hand }
 import ./lexicon
 import ./memory { Kind }
 import ./phrase { Phrase, capitalized }
-import ./referee { Detour, Referee, Saying }
+import ./referee { Referee, Saying }
 import ./retorts
-import ./route { Route }
 import ./samples { phrase_of }
 import ./story
-import ./walk { Ending }
-
-const honest_answers = "Susan\nfried bananas\ngeese\nmy house\n"
+import ./games/players {
+  answer_at_random, explanations, fix_typos_at_random, parades, pick, referee_at_first_crossroads,
+  talk_at_random,
+}
+import ./games/transcripts {
+  all_sorts_of_talk, has_in_order, honest_answers, play, play_from_first_crossroads, replies_to,
+  susan_was_put_down, ways_to_a_prompt,
+}
 
 // Runs the scene on a simulated machine, where each command that it starts is the real main.
-fn with_game_installed(scene: fn()) { scenarios.run(main, autostart: false, scene) }
-
-// Returns what a game prints, with its line breaks made into spaces.
-fn play(input: Str) -> Text {
-  var printed = ""
-  with_game_installed(() => {
-    result = run_command("--parade 1", input: input)
-    expect result.exit_code == 0 and result.stderr == ""
-    printed = result.stdout.words().list().join(" ")
-  })
-
-  printed
-}
-
-fn has_in_order(text: Str, parts: [Str]) -> Bool {
-  var rest = text
-  for part in parts {
-    (_, some(after)) = rest.cut_text(part) else return false
-    rest = after
-  }
-
-  true
-}
-
-test "it asks the four questions in the spec's order" with scenarios {
-  expect has_in_order(play(honest_answers), [
-    "What is your name?", "Susan", "for supper?", "ried bananas", "afraid of?", "eese",
-    "where do I live?", "your house",
-  ])
-}
-
-test "an unknown name, supper and fear are taken for what was asked, with no questions"
-    with scenarios {
-  printed = play("Zork\nQuux\nPlugh\nmy house\n\n")
-  expect not printed.contains("(Say someone, food")
-  expect has_in_order(printed, ["someone Zork |", "a fright Plugh |", "food Quux |"])
-}
-
-test "a name is always someone, but a known supper or fear is what it is" with scenarios {
-  printed = play("Mars\nSusan\nrice\ngeese\n\n")
-  expect has_in_order(printed, [
-    "fright geese |", "someone Mars |", "food rice |", "someone Susan |",
-  ])
-}
-
-test "I can say hello before my name" with scenarios {
-  (line, name) =
-    each(("Hi, I'm Tom", "Tom"), ("Hello! My name is Tom", "Tom"), ("Hello Kitty", "Hello Kitty"))
-  expect play("{line}\nrice\ngeese\nmy house\n\n").contains("| FEAR . x someone {name} |")
-}
+pub fn with_game_installed(scene: fn()) { scenarios.run(main, autostart: false, scene) }
 
 test "a nickname keeps both of its quotation marks" with scenarios {
   expect play("Dwayne \"The Rock\"\n").contains("Dwayne \"The Rock\"")
@@ -73,112 +28,6 @@ test "a nickname keeps both of its quotation marks" with scenarios {
 test "the ogre tells you from me in a list" with scenarios {
   printed = play("Susan\nrice\ngeese\nwith you, me and my cat\nnear\n")
   expect printed.contains("with me, you and your cat")
-}
-
-test "an empty or repeated answer is asked for again" with scenarios {
-  printed = play("\nSusan\nSUSAN\nrice\n")
-  expect printed.count("What is your name?") == 2 and printed.count("for supper?") == 2
-  expect has_in_order(printed, ["already holding \"SUSAN\"", "afraid of?"])
-}
-
-test "it asks about a home that it doesn't know, until it's told or the words are taken back"
-    with scenarios {
-  printed = play("Susan\nrice\ngeese\nZork\n\nXanadu\nhmm\nit's far away\n")
-  expect printed.count("where do I live?") == 2 and printed.count("(Say someone, food") == 3
-  expect has_in_order(printed, ["Ah yes, \"Xanadu\"", "(swaggering)", "Xanadu"])
-}
-
-test "quitting, or the end of the input, gets a goodbye" with scenarios {
-  printed = play(each("Susan\n", "Susan\nquit\nrice\n"))
-  expect printed.ends_with("whoever you were!") and not printed.contains("afraid of?")
-}
-
-// What to type to reach each sort of prompt.
-const ways_to_a_prompt: List<Text> = [
-  "",
-  "Susan\nrice\ngeese\nZork\n",
-  honest_answers,
-  "{honest_answers}\n",
-  "{honest_answers}\nname\n",
-  "{honest_answers}\nname Zork\n",
-]
-
-test "every way of quitting works at every prompt" with scenarios {
-  typed = each(ways_to_a_prompt)
-  command = each("quit", "exit", "bye", "Goodbye!")
-  printed = play("{typed}{command}\nfar\n\n\n")
-  expect printed == play(typed) and printed.ends_with("whoever you were!")
-}
-
-test "help works at every prompt, and the game goes on as it would have" with scenarios {
-  typed = each(ways_to_a_prompt)
-  rest = "far\n" + honest_answers + "\n".repeat(6)
-  (before, some(after)) = play("{typed}{each("help", "Rules?")}\n{rest}").cut_text("TO WIN")
-    else panic("no help was given")
-
-  // After the help, it repeats the prompt.
-  (_, some(resumed)) = after.cut_text("a sulk a grudge (x). ") else panic("no moods were shown")
-  unhelped = play("{typed}{rest}")
-  expect unhelped.starts_with(before) and unhelped.ends_with(resumed)
-  expect before.size + resumed.size > unhelped.size
-}
-
-test "the number that a random parade ends with replays it" (_run: u8) with scenarios {
-  with_game_installed(() => {
-    input = honest_answers + "\n".repeat(5)
-    first = run_command("", input: input)
-    (_, some(parade)) = first.stdout.cut_text("start with ") else panic("no number was given")
-    expect run_command(parade.trim().trim_suffix(".)"), input: input) == first
-  })
-}
-
-test "without a number, games don't all take the same parade" with scenarios {
-  with_game_installed(() => {
-    games = List.filled_by(5, _ => run_command("", input: honest_answers).stdout)
-    expect Set.of(games).size > 1
-  })
-}
-
-test "a parade that isn't a number is refused before the game starts" with scenarios {
-  with_game_installed(() => {
-    result = run_command(each("--parade x", "--parade -1"))
-    expect result.exit_code == 2 and result.stdout == "" and result.stderr.contains("--parade")
-  })
-}
-
-test "the spins that are announced are the ones that happen" with scenarios {
-  expect has_in_order(play(honest_answers + "\n".repeat(5)), [
-    "this many hands: 1, 1, 2, 3, 2.",
-    "along 1 hand.",
-    "| FEAR . x someone Susan |",
-    "Spins ahead: 1, 2, 3, 2.",
-    "along 1 hand.",
-    "| SUPPER + x someone Susan |",
-    "Spins ahead: 2, 3, 2.",
-    "along 2 hands.",
-    "| NAME + x someone Susan |",
-    "Spins ahead: 3, 2.",
-    "along 3 hands.",
-    "| HOME + xx someone Susan |",
-    "Spins ahead: 2.",
-    "along 2 hands.",
-    "| FEAR + xxx someone Susan |",
-    "My home is fried bananas",
-    "The ogre stayed.",
-    "--parade 1.",
-  ])
-}
-
-// Answers honestly and sets off. Susan is then in FEAR, with spins of 1, 2, 3 and 2 to come.
-fn play_from_first_crossroads(input: Str) -> Text { play("{honest_answers}\n{input}") }
-
-test "a far home in the right hand at the last moment wins" with scenarios {
-  expect has_in_order(play_from_first_crossroads("\n\nname rice\nfear the Moon\n"), [
-    "\"Susan\"",
-    "| HOME ++ . food rice |",
-    "| HOME . x far away the Moon |",
-    "YOU WIN",
-  ])
 }
 
 test "a far place that's named like a food or a fright can be its home" with scenarios {
@@ -219,18 +68,6 @@ test "any food or fright that's written as a name is asked about" with scenarios
       expect run_command("", input: input).stdout.contains("(Say someone, food")
     }
   })
-}
-
-test "fried goose for supper is food" with scenarios {
-  expect play("Susan\nfried goose\nwasps\nmy house\n\n").contains("food fried goose |")
-}
-
-test "a far home without enough fondness ends in a huff" with scenarios {
-  expect has_in_order(play_from_first_crossroads("supper Bob\nsomeone\n\n\nfear Mars\n"), [
-    "Fondness 5, grudges 8.",
-    "going home to Mars",
-    "NEARLY",
-  ])
 }
 
 test "one correction is followed at once by the next spin" with scenarios {
@@ -348,11 +185,6 @@ test "a fear of geese is the geese that it's already holding" with scenarios {
   expect play_from_first_crossroads("fear of geese\n").contains("already holding \"geese\"")
 }
 
-test "a fear may be given in the question's own words" with scenarios {
-  printed = play("Susan\nrice\nYou should be afraid of geese\nmy house\n\n")
-  expect printed.contains("a fright geese |")
-}
-
 test "it can be scared or frightened of things" with scenarios {
   opening = "Susan\nrice\nyou should be scared of geese\nmy house\n\n"
   expect has_in_order(play("{opening}you're frightened of spiders\n"), [
@@ -393,12 +225,6 @@ test "a hint still gives up when the words that were put down can't win either" 
   expect play_from_first_crossroads("\n\nname my uncle\nhint\n").contains("I doubt we can cheer")
 }
 
-// Plays these lines from the first crossroads, and returns what's printed in reply to each.
-fn replies_to(lines: [Text], answers: Str = honest_answers) -> List<Text> {
-  turns = play("{answers}\n" + lines.join("\n") + "\n").split_text("(Correct a hand").list()
-  turns[1..].map(turn => turn.cut_text("help for more.)").1 else panic("the prompt has no end"))
-}
-
 test "it answers for each hand, and I still have my correction" with scenarios {
   heard = replies_to([
     "Who am I?",
@@ -417,10 +243,6 @@ test "it answers for each hand, and I still have my correction" with scenarios {
   expect play_from_first_crossroads("").contains(heard[4])
   expect has_in_order(heard[5], ["Crossroads 2", "| FEAR + x far away Mars |"])
 }
-
-const susan_was_put_down = "- At the opening question: into NAME, leaving no feeling. "
-  + "- At crossroads 1: into FEAR, leaving a grudge. "
-  + "- By your correction after crossroads 1: put down from FEAR."
 
 test "Kadek tells the true story of words that were put down" with scenarios {
   heard = replies_to(["fear rice", "", "what about susan?"])[2]
@@ -815,20 +637,6 @@ test "Kadek knows any words, held or put down, however they're said" (middle: Te
   expect printed.count("what really happened to \"{supper.words}\"") == 2 * questions.size
 }
 
-test "help ? isn't my name, and quit ? doesn't set off" with scenarios {
-  printed = play("help ?\nHelp Me !\n")
-  expect has_in_order(printed, ["your name?", "TO WIN", "your name?", "Help Me! A fine"])
-  expect play("{honest_answers}quit ?\n\n") == play(honest_answers)
-}
-
-test "between spins, I can leave a space before my closing mark" with scenarios {
-  heard = replies_to(["hint ?", "go on ?", "go on !", "quit !", ""])
-  expect heard[0].contains("Kadek counts on his fingers")
-  expect heard[1].trim() == story.only_asking
-  expect heard[2].contains("Crossroads 2")
-  expect heard.size == 4 and heard[3].trim().starts_with("OGRE (waving all four hands)")
-}
-
 test "an arrow after a hand's name is dropped whole" with scenarios {
   line = each("home => Mars", "home ->Mars", "home --> Mars", "home → Mars")
   expect has_in_order(replies_to([line])[0], ["Crossroads 2", "| NAME + . far away Mars |"])
@@ -839,22 +647,6 @@ test "a plan or a typo fix loses its arrow too, but <3 keeps its point" with sce
   expect has_in_order(heard[0], ["| HOME", "far away Mars | Fondness 7, grudges 8.", "in a huff"])
   expect heard[1].contains("\"baked bananas\"")
   expect heard[2].contains("someone <3 |")
-}
-
-fn first_parade_on_each_route() -> List<Int> {
-  var first = Map<Route, Int>()
-  for parade in 0..3000 { _ = first.get_or_insert(route.draw(parade), parade) }
-  first.values()
-}
-
-const parades: List<Int> = first_parade_on_each_route()
-
-// Without this, the tests below could be walking the same few routes again and again.
-test "these parades announce all 183 routes" with scenarios {
-  with_game_installed(() => {
-    announced = parades.map(parade => referee_at_first_crossroads(parade).announced)
-    expect Set.of(announced).size == 183
-  })
 }
 
 test "on every route, initials have just one last dot wherever they're said" with scenarios {
@@ -873,42 +665,6 @@ test "on every route, initials have just one last dot wherever they're said" wit
     // It's the same game without the last dots, except that each stands in for any full stop.
     unstopped = games[1].replace(".Z.", ".Z").replace(".Z\".", ".Z\"")
     expect games[0] == unstopped.replace(".Z", ".Z.")
-  })
-}
-
-fn referee_at_first_crossroads(parade: Int) -> Referee {
-  var referee = Referee(parade)
-  expect referee.introduce(:name, :susan) and referee.introduce(:supper, :bananas)
-  expect referee.introduce(:fear, :geese) and referee.introduce(:home, :house)
-  referee.set_off()
-  referee
-}
-
-test "on every route, a player who only walks on sees it stay" with scenarios {
-  parade = each(parades)
-  with_game_installed(() => {
-    var referee = referee_at_first_crossroads(parade)
-    expect referee.finish() == :stays
-  })
-}
-
-test "on every route, a far home at the last moment gets it to leave" with scenarios {
-  parade = each(parades)
-  with_game_installed(() => {
-    var referee = referee_at_first_crossroads(parade)
-    for _ in 0..3 { referee.walk_on() }
-    referee.correct(referee.bound_for(:home), :moon)
-    expect referee.finish() != :stays
-  })
-}
-
-test "on every route, a careful talker who trusts the announcement wins" with scenarios {
-  parade = each(parades)
-  with_game_installed(() => {
-    var referee = referee_at_first_crossroads(parade)
-    recipe = [(Hand.fear, Saying.wasps), (:supper, :taxes), (:name, :thunder), (:home, :moon)]
-    for (goal, saying) in recipe { referee.correct(referee.bound_for(goal), saying) }
-    expect referee.finish() == :leaves_happily
   })
 }
 
@@ -941,67 +697,6 @@ test "every refusal names the hand that holds the words, before the walk and on 
       referee.walk_on()
     }
   })
-}
-
-fn pick<T: Copy>(edit rng: random.Rng, choices: [T]) -> T { choices[rng.below(choices.size)] }
-
-// What to say if the ogre asks what the words are. None takes them back.
-const explanations: List<Kind?> = [:someone, :food, :fright, :near, :far, none]
-
-fn answer_at_random(edit referee: Referee, edit rng: random.Rng, sayings: [Saying]) {
-  for hand in [Hand.name, :supper, :fear, :home] {
-    while not referee.introduce(hand, pick(edit rng, sayings), pick(edit rng, explanations)) {}
-  }
-
-  referee.set_off()
-}
-
-fn talk_at_random(edit referee: Referee, edit rng: random.Rng) {
-  hand = pick(edit rng, Hand.all)
-  referee.take_detour(pick<Detour>(edit rng, [:ask_about_hand(hand), :why, :look]))
-  referee.take_detour(:ask_about_words(pick(edit rng, Saying.all)))
-  _ = referee.try_correction(hand, pick(edit rng, Saying.all), pick(edit rng, explanations))
-}
-
-// There are few sayings, so this often repeats words that the ogre is holding or has put down.
-fn play_at_random(parade: Int, seed: Int) -> Ending {
-  var referee = Referee(parade), rng = random.new(seed), chatter = random.stream(seed, 1)
-  answer_at_random(edit referee, edit rng, Saying.all)
-  while not referee.is_over() {
-    talk_at_random(edit referee, edit chatter)
-    hand = pick(edit rng, Hand.all)
-    match rng.below(8) {
-      0 => referee.walk_on()
-      1 => referee.take_detour(pick<Detour>(edit rng, [
-        :small_talk,
-        :help,
-        :hint,
-        :no_answer(hand),
-      ]))
-      2 => referee.correct(referee.bound_for(:home), pick(edit rng, Saying.all), told: :far)
-      3 | 4 => referee.correct(hand, pick(edit rng, Saying.all), sort: pick(edit rng, Kind.all))
-      else => referee.correct(hand, pick(edit rng, Saying.all), pick(edit rng, explanations))
-    }
-  }
-
-  referee.finish()
-}
-
-test "on every route, the rules hold for a player who says anything" with scenarios {
-  parade = each(parades)
-  with_game_installed(() => { _ = play_at_random(parade, seed: parade) })
-}
-
-test "the rules hold in any game" (parade: u32, seed: Int) with scenarios {
-  with_game_installed(() => { _ = play_at_random(parade, seed) })
-}
-
-// The spellings are often those of other words, or ones that an earlier fix has done away with.
-fn fix_typos_at_random(edit referee: Referee, edit rng: random.Rng, sayings: [Saying]) {
-  for _ in 0..3 {
-    sort = if rng.below(4) == 0 { pick(edit rng, Kind.all) } else { none }
-    referee.fix_typo(pick(edit rng, Hand.all), pick(edit rng, sayings), sort)
-  }
 }
 
 test "on every route, the rules hold for a player who keeps fixing typos" with scenarios {
@@ -1067,28 +762,6 @@ test "on every route, a plan that I follow ends just as Kadek showed" with scena
   })
 }
 
-const all_sorts_of_talk = """
-  who am I
-  fear?
-  what's for supper
-  where do you live?
-  what about A.Z.
-  what about E.Z.?
-  what about home
-  why
-  what if I walk on
-  what if name E.Z. (far)
-  what if fear F.Z.?
-  what if home A.Z. (food)
-  what if
-  look
-  hello
-  thanks
-  sorry
-  what is Nyepi
-  nice tusks
-  """
-
 test "on every route, talk changes nothing else that's printed" with scenarios {
   parade = each(parades)
   var rng = random.new(parade), moves = List<Text>()
@@ -1112,14 +785,6 @@ test "on every route, talk changes nothing else that's printed" with scenarios {
     lines_per_move = all_sorts_of_talk.lines().size + 1
     expect games[1].size == (games[0].size - 1) * lines_per_move + 1
     for at, reply in games[0] { expect games[1][at * lines_per_move] == reply }
-  })
-}
-
-test "random play reaches all three endings" with scenarios {
-  with_game_installed(() => {
-    var endings = Set<Ending>()
-    for seed in 0..40 { endings.add(play_at_random(parade: seed, seed)) }
-    expect endings.size == 3
   })
 }
 
