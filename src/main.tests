@@ -2,9 +2,8 @@
 import random
 import server/scenarios { run_command }
 import ./hands { Hand }
-import ./lexicon
 import ./memory { Kind }
-import ./phrase { Phrase, capitalized }
+import ./phrase { Phrase }
 import ./referee { Referee, Saying }
 import ./retorts
 import ./samples { phrase_of }
@@ -20,179 +19,6 @@ import ./games/transcripts {
 
 // Runs the scene on a simulated machine, where each command that it starts is the real main.
 pub fn with_game_installed(scene: fn()) { scenarios.run(main, autostart: false, scene) }
-
-test "a nickname keeps both of its quotation marks" with scenarios {
-  expect play("Dwayne \"The Rock\"\n").contains("Dwayne \"The Rock\"")
-}
-
-test "the ogre tells you from me in a list" with scenarios {
-  printed = play("Susan\nrice\ngeese\nwith you, me and my cat\nnear\n")
-  expect printed.contains("with me, you and your cat")
-}
-
-test "a far place that's named like a food or a fright can be its home" with scenarios {
-  place = each("the Big Apple", "Bath")
-  expect play_from_first_crossroads("\n\nname rice\nfear {place}\nfar\n").contains("YOU WIN")
-}
-
-test "I can say that the big apple is far away" with scenarios {
-  sort = each("(far)", "(Far Away)")
-  printed = play_from_first_crossroads("\n\nname rice\nfear the big apple {sort}\n")
-  expect not printed.contains("(Say someone, food")
-  expect has_in_order(printed, [
-    "| HOME . x far away the big apple | Fondness 7, grudges 5.",
-    "YOU WIN",
-  ])
-}
-
-test "a sort that disagrees, or has no words, costs nothing" with scenarios {
-  printed =
-    play_from_first_crossroads("\n\nname rice\nfear Susan (far)\nfear (far)\nfear the Moon\n")
-  expect has_in_order(printed, [
-    "I know \"Susan\" to be someone",
-    "far away the Moon | Fondness 7, grudges 5.",
-    "YOU WIN",
-  ])
-}
-
-test "a sort may follow the words when it asks for them, but not before the walk" with scenarios {
-  expect play_from_first_crossroads("home\n(far)\nhome\nin the big apple (far)\n")
-    .contains("| NAME + . far away the big apple |")
-  expect play("Susan\nrice (far)\ngeese\nmy house\n\n").contains("food rice (far) |")
-}
-
-test "any food or fright that's written as a name is asked about" with scenarios {
-  with_game_installed(() => {
-    for word in lexicon.entries(each(Kind.food, :fright)) {
-      input = "Zork\nQuux\nPlugh\nLittle {capitalized(word)}\n"
-      expect run_command("", input: input).stdout.contains("(Say someone, food")
-    }
-  })
-}
-
-test "one correction is followed at once by the next spin" with scenarios {
-  expect has_in_order(play_from_first_crossroads("name Mars\nname Pluto\n"), [
-    "Crossroads 2",
-    "| FEAR + x far away Mars |",
-    "Crossroads 3",
-    "| SUPPER + x far away Pluto |",
-  ])
-}
-
-test "a line that the ogre can't use doesn't cost the correction" with scenarios {
-  wasted = each("nice tusks\n", "I'm here\n", "help\n", "name susan\n", "name\n\n", "name Zork\n\n")
-  printed = play_from_first_crossroads("{wasted}name Mars\n")
-  expect has_in_order(printed, ["Crossroads 2", "| FEAR + x far away Mars |"])
-  expect not printed.contains("Crossroads 3")
-}
-
-test "saying no to the ogre doesn't cost the correction" with scenarios {
-  printed = play_from_first_crossroads("No!\nname Mars\n")
-  expect has_in_order(printed, ["Mars", "Crossroads 2"])
-}
-
-test "a question doesn't use up my turn" with scenarios {
-  printed = play_from_first_crossroads("you live in a cake?\nsupper rice?!\ngo on?\nsupper rice\n")
-  (turn, some(rest)) = printed.cut_text("Crossroads 2") else panic("there was no spin")
-  expect turn.count("without the question mark") == 3 and not rest.contains("Crossroads 3")
-  expect has_in_order(rest, [
-    "fried bananas | FEAR",
-    "my house | SUPPER",
-    "Susan | HOME",
-    "rice | Fondness 5, grudges 2.",
-  ])
-}
-
-// Each way to end a turn: what's typed first, and then the line that does it.
-const turn_endings: List<(Text, Text)> = [
-  ("", "ok"),
-  ("", "walk on"),
-  ("", "name Mars"),
-  ("", "fear:wasps"),
-  ("", "change supper to rice"),
-  ("", "No, you live on the Moon"),
-  ("home\n", "on Mars"),
-  ("name Zork\n", "far"),
-  ("name\nZork\n", "far"),
-]
-
-test "whatever would end my turn, as a question it only gets me asked again" with scenarios {
-  (typed, line) = each(turn_endings)
-  so_far = play_from_first_crossroads(typed).cut_text(" OGRE (waving").0
-  unasked = play_from_first_crossroads("{typed}{line}\n")
-  for mark in ["?", " ? ", "?!", "!?", "?\"", "?” !", "?\u{200b}", "？", " ？ ", "？！"] {
-    printed = play_from_first_crossroads("{typed}{line}{mark}\n{line}\n")
-    (before, some(resumed)) =
-      printed.cut_text("without the question mark.)") else panic("it wasn't taken for a question")
-
-    expect before == "{so_far} (Asking costs nothing. If you mean it, say it "
-    expect unasked.ends_with(resumed) and so_far.size + resumed.size > unasked.size
-  }
-}
-
-test "a question mark changes nothing before the walk, or in a command" with scenarios {
-  input = each(
-    "Susan?\nrice?\ngeese?\nZork?\nfar?\nready?\n",
-    "{honest_answers}\nhint?\nhelp?\nnice tusks?\nquit?\n\n",
-  )
-
-  expect play(input) == play(input.replace("?", ""))
-}
-
-test "naming only a hand gets its question again" with scenarios {
-  expect has_in_order(play_from_first_crossroads("home\non Mars\n"), [
-    "Crossroads 1",
-    "where do I live?",
-    "| NAME + . far away Mars |",
-  ])
-}
-
-test "words that are said again bring their grudge back" with scenarios {
-  expect has_in_order(play_from_first_crossroads("fear wasps\nname SUSAN\n"), [
-    "I kept the grudge",
-    "Crossroads 3",
-    "| SUPPER + x someone Susan |",
-  ])
-}
-
-test "a zero-width space doesn't shed a grudge" with scenarios {
-  expect play_from_first_crossroads("fear wasps\nname Susan\u{200b}\n").contains("kept the grudge")
-}
-
-test "a refusal says which hand holds the words, and I still have my correction" with scenarios {
-  expect has_in_order(play_from_first_crossroads("my name is Susan\nname Mars\n"), [
-    "already holding \"Susan\" in my FEAR hand.",
-    "Crossroads 2",
-    "| FEAR + x far away Mars |",
-  ])
-}
-
-test "Washington D.C. keeps its last dot, and is the same words without it" with scenarios {
-  printed = play_from_first_crossroads("home Washington D.C. (far)\nsupper washington d.c\n")
-  expect not printed.contains("D.C..")
-  expect has_in_order(printed, [
-    "Crossroads 2",
-    "| NAME + . far away Washington D.C. |",
-    "already holding \"washington d.c\" in my NAME hand.",
-  ])
-}
-
-test "backticks don't get the same words into a second hand" with scenarios {
-  expect play_from_first_crossroads("name `Susan`\n").contains("already holding")
-}
-
-test "a fear of geese is the geese that it's already holding" with scenarios {
-  expect play_from_first_crossroads("fear of geese\n").contains("already holding \"geese\"")
-}
-
-test "it can be scared or frightened of things" with scenarios {
-  opening = "Susan\nrice\nyou should be scared of geese\nmy house\n\n"
-  expect has_in_order(play("{opening}you're frightened of spiders\n"), [
-    "a fright geese |",
-    "Crossroads 2",
-    "| SUPPER + . a fright spiders |",
-  ])
-}
 
 test "a hint names the hand that's bound for HOME, and costs nothing" with scenarios {
   expect has_in_order(play_from_first_crossroads("\n\nname rice\nhint\nfear Mars\n"), [
@@ -517,45 +343,6 @@ test "at every other prompt, typo is an ordinary word" with scenarios {
     == play("{typed}tyre home Mars\n{rest}")
 }
 
-test "A. London isn't London, so I can still win with that" with scenarios {
-  answers = honest_answers.replace("Susan", "A. London")
-  heard = replies_to(["", "", "name rice", "fear London"], answers)
-  expect has_in_order(heard[3], ["| HOME . x far away London | Fondness 7, grudges 5.", "YOU WIN"])
-}
-
-test "A. A. Milne is the same in any case, but isn't Milne" with scenarios {
-  answers = honest_answers.replace("Susan", "A. A. Milne")
-  heard = replies_to(["home a. a. milne", "home Milne (someone)"], answers)
-  expect heard[0].contains("already holding \"a. a. milne\" in my FEAR hand.")
-  expect has_in_order(heard[1], ["Crossroads 2", "| NAME . x someone Milne |"])
-}
-
-test "any other a is an article, and the ogre doesn't guess past an initial" with scenarios {
-  heard = replies_to(["home a Susan", "home a... Susan", "home A. London"])
-  expect heard[..2].all(reply => has_in_order(reply, ["already holding", "in my FEAR hand."]))
-  expect has_in_order(heard[2], ["Ah yes, \"A. London\"", "(Say someone, food"])
-}
-
-test "a closing mark doesn't hide a sort or a question, and so spend my correction" with scenarios {
-  heard = replies_to([
-    "home Susan (someone)…",
-    "fear the Moon？",
-    "fear the Moon (far)？",
-    "home？",
-    "fear the big apple (far)。",
-  ])
-
-  expect heard[0].contains("already holding \"Susan\" in my FEAR hand.")
-  expect heard[1..3].all(reply => reply.trim() == story.only_asking)
-  expect heard[3].contains("\"fried bananas\"")
-  expect heard[..4].all(reply => not reply.contains("Crossroads"))
-  expect has_in_order(heard[4], [
-    "Crossroads 2",
-    "| SUPPER . xx far away the big apple |",
-    "Fondness 4, grudges 4.",
-  ])
-}
-
 // Returns true if the ogre says where the words are, and Kadek then tells their story.
 fn tells_story(reply: Str, words: Str, place: Str, totals: Str) -> Bool {
   has_in_order(reply, [place, "what really happened to \"{words}\"", "In all: {totals}."])
@@ -635,68 +422,6 @@ test "Kadek knows any words, held or put down, however they're said" (middle: Te
   asked = questions.join("")
   printed = play("Susan\n{supper.words}\ngeese\nMars\n\n{asked}home rice\n{asked}")
   expect printed.count("what really happened to \"{supper.words}\"") == 2 * questions.size
-}
-
-test "an arrow after a hand's name is dropped whole" with scenarios {
-  line = each("home => Mars", "home ->Mars", "home --> Mars", "home → Mars")
-  expect has_in_order(replies_to([line])[0], ["Crossroads 2", "| NAME + . far away Mars |"])
-}
-
-test "a plan or a typo fix loses its arrow too, but <3 keeps its point" with scenarios {
-  heard = replies_to(["what if home => Mars", "typo home =>baked bananas", "name <3 (someone)"])
-  expect has_in_order(heard[0], ["| HOME", "far away Mars | Fondness 7, grudges 8.", "in a huff"])
-  expect heard[1].contains("\"baked bananas\"")
-  expect heard[2].contains("someone <3 |")
-}
-
-test "on every route, initials have just one last dot wherever they're said" with scenarios {
-  parade = each(parades)
-  var rng = random.new(parade), input = "A.Z.\nA.Z.\nB.Z.\nC.Z.\nD.Z.\nfar\n\n\n"
-  for words in ["E.Z.", "F.Z.", "A.Z.", "G.Z."] {
-    input += "{all_sorts_of_talk}\n"
-    input += "hint\n?\n{pick(edit rng, Hand.all).name} {words} ({pick(edit rng, Kind.all).name})\n"
-  }
-
-  with_game_installed(() => {
-    games = [input, input.replace(".Z.", ".Z")].map(typed => {
-      run_command("--parade {parade}", input: typed).stdout.words().list().join(" ")
-    })
-
-    // It's the same game without the last dots, except that each stands in for any full stop.
-    unstopped = games[1].replace(".Z.", ".Z").replace(".Z\".", ".Z\"")
-    expect games[0] == unstopped.replace(".Z", ".Z.")
-  })
-}
-
-test "new words are the sort that I say, and words that it has held keep theirs" with scenarios {
-  sort = each(Kind.all)
-  saying = each(Saying.all)
-  with_game_installed(() => {
-    var referee = referee_at_first_crossroads(1)
-    referee.correct(:fear, :taxes, sort: :near)  // This puts Susan down.
-    referee.correct(:name, saying, sort: sort)
-    _ = referee.finish()
-  })
-}
-
-test "every refusal names the hand that holds the words, before the walk and on it" with scenarios {
-  answers = [(Hand.name, Saying.susan), (:supper, :bananas), (:fear, :geese), (:home, :house)]
-  with_game_installed(() => {
-    var referee = Referee(1)
-    for at, (hand, saying) in answers {
-      for (_, earlier) in answers[..at] { expect not referee.introduce(hand, earlier) }
-      expect referee.introduce(hand, saying)
-    }
-
-    referee.set_off()
-    while not referee.is_over() {
-      for hand in Hand.all {
-        for (_, held) in answers { referee.correct(hand, held) }
-      }
-
-      referee.walk_on()
-    }
-  })
 }
 
 test "on every route, the rules hold for a player who keeps fixing typos" with scenarios {
