@@ -43,6 +43,15 @@ test "between spins, I can leave a space before my closing mark" with scenarios 
   expect heard.size == 4 and heard[3].trim().starts_with("OGRE (waving all four hands)")
 }
 
+test "lines may end in CR LF, and the last in nothing" with scenarios {
+  with_game_installed(() => {
+    typed = "{honest_answers}\n\n\nname rice\nfear the Moon"
+    result = run_command("--parade 1", input: typed.replace("\n", "\r\n"))
+    expect result == run_command("--parade 1", input: "{typed}\n")
+    expect result.stdout.contains("YOU WIN")
+  })
+}
+
 test "the number that a random parade ends with replays it" (_run: u8) with scenarios {
   with_game_installed(() => {
     input = honest_answers + "\n".repeat(5)
@@ -63,5 +72,17 @@ test "a parade that isn't a number is refused before the game starts" with scena
   with_game_installed(() => {
     result = run_command(each("--parade x", "--parade -1"))
     expect result.exit_code == 2 and result.stdout == "" and result.stderr.contains("--parade")
+  })
+}
+
+test "a parade's number goes from 0 to 4294967295" with scenarios {
+  with_game_installed(() => {
+    for option in ["--parade 0", "--parade 4294967295"] {
+      played = run_command(option, input: honest_answers + "\n".repeat(5))
+      expect played.exit_code == 0 and played.stdout.ends_with("start with {option}.)\n")
+    }
+
+    refused = run_command("--parade 4294967296", input: honest_answers)
+    expect refused.exit_code == 2 and refused.stdout == "" and refused.stderr.contains("--parade")
   })
 }

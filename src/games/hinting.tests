@@ -29,6 +29,13 @@ test "a hint brings back an old favourite" with scenarios {
   ])
 }
 
+test "of old words that are just as good, a hint takes the first put down, unless they were fixed"
+    with scenarios {
+  (fix, words) = each(("", "fried bananas"), ("typo supper fried bananas\n", "soup"))
+  expect play_from_first_crossroads("home soup\nname fried bananas\n{fix}supper Spain\nhint\n")
+    .contains("Put \"{words}\" in his HOME hand.")
+}
+
 test "a hint says how to type an old favourite that would be misread" with scenarios {
   supper = each("in a pickle", "rice (food)", "'rice?'")
   opening = honest_answers.replace("fried bananas", supper)

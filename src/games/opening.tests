@@ -50,3 +50,9 @@ test "it asks about a home that it doesn't know, until it's told or the words ar
   expect printed.count("where do I live?") == 2 and printed.count("(Say someone, food") == 3
   expect has_in_order(printed, ["Ah yes, \"Xanadu\"", "(swaggering)", "Xanadu"])
 }
+
+test "a correction or a hint only sets off, as an empty line does" with scenarios {
+  printed = play("{honest_answers}{each("home Mars", "hint")}\n")
+  expect printed == play("{honest_answers}\n")
+  expect has_in_order(printed, ["Crossroads 1", "| HOME + . food fried bananas |"])
+}

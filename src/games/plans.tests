@@ -59,6 +59,18 @@ test "Kadek tries my plans, and there's no spin" with scenarios {
   expect heard[..5].all(reply => not reply.contains("Crossroads") and not reply.contains("OGRE"))
 }
 
+test "a plan that's a correction can't begin with I" with scenarios {
+  heard = replies_to([
+    "what if I fear Mars",
+    "what if I change home to Mars",
+    "what if change home to Mars",
+  ])
+
+  expect heard[..2].all(reply => reply.contains("as in: what if supper ice cream"))
+  expect has_in_order(heard[2], ["| HOME", "far away Mars | Fondness 7, grudges 8.", "in a huff"])
+  expect heard.all(reply => not reply.contains("Crossroads"))
+}
+
 test "the ogre doesn't overhear a plan, so new words have no sort yet" with scenarios {
   heard = replies_to([
     "what if supper Zork",

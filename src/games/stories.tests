@@ -57,6 +57,13 @@ test "what about a hand's name is about that hand, unless it has held those word
   expect has_in_order(heard[2], ["\"supper\"", "FEAR hand", "In all: fondness 1, grudges 1."])
 }
 
+test "a hand's name may follow an article, but not a word such as at" with scenarios {
+  heard = replies_to(["what about the home", "what about at home"])
+  expect heard[0].contains("My home is \"fried bananas\".")
+  expect has_in_order(heard[1], ["OGRE (bluffing)", "never held those words"])
+  expect heard.all(reply => not reply.contains("Crossroads"))
+}
+
 test "what about finds words as I typed them, or as the ogre said them" with scenarios {
   heard = replies_to([
     "you live in a cake",
@@ -94,6 +101,28 @@ test "my very words come first, and then the first hand that fits" with scenario
 test "words that were put down are found as the ogre said them" with scenarios {
   heard = replies_to(["name rice", "what about your house"])
   expect tells_story(heard[1], "my house", "I put that down", "fondness 1, grudges 0")
+}
+
+test "of words that were put down, the first to go down are found, even if they came back"
+    with scenarios {
+  heard = replies_to(
+    ["name rice", "supper my house", "name Mars", "what about your house"],
+    honest_answers.replace("Susan", "our house"),
+  )
+
+  expect heard[2].contains("Crossroads 4")
+  expect tells_story(heard[3], "my house", "I put that down", "fondness 2, grudges 1")
+  expect heard[3].count(" - ") == 6 and heard[3].count("put down from") == 2
+}
+
+test "words that came back lose that place by a typo fix, even to the same spelling"
+    with scenarios {
+  heard = replies_to(
+    ["name rice", "supper my house", "typo name my house", "name Mars", "what about your house"],
+    honest_answers.replace("Susan", "our house"),
+  )
+
+  expect tells_story(heard[4], "our house", "I put that down", "fondness 1, grudges 1")
 }
 
 test "Kadek knows any words, held or put down, however they're said" (middle: Text, seed: Int)

@@ -62,6 +62,19 @@ test "its follow-up prompts take no talk" with scenarios {
   expect not has_in_order(printed, ["(Correct a hand", "fried bananas"])
 }
 
+test "after I've named only a hand, why? is a question and look is my new words" with scenarios {
+  expect has_in_order(replies_to(["name", "why?", "look", "food"])[0], [
+    "What is your name?",
+    "without the question mark",
+    "What is your name?",
+    "Ah yes, \"look\"",
+    "(Say someone, food",
+    "Crossroads 2",
+    "| FEAR + x food look |",
+    "Fondness 5, grudges 3.",
+  ])
+}
+
 test "on every route, talk changes nothing else that's printed" with scenarios {
   parade = each(parades)
   var rng = random.new(parade), moves = List<Text>()

@@ -17,6 +17,24 @@ test "backticks don't get the same words into a second hand" with scenarios {
   expect play_from_first_crossroads("name `Susan`\n").contains("already holding")
 }
 
+test "Mars… keeps its dots, and is the same words as Mars" with scenarios {
+  heard = replies_to(["home Mars…", "supper Mars"])
+  expect not heard[0].contains("(Say someone, food")
+  expect has_in_order(heard[0], ["Crossroads 2", "| NAME + . far away Mars… |"])
+  expect heard[1].contains("already holding \"Mars\" in my NAME hand.")
+}
+
+test "‼️ is only punctuation, and IŞIK isn't Işık" with scenarios {
+  printed = play("‼️\n{honest_answers.replace("Susan", "Işık")}\nhome IŞIK (someone)\n")
+  expect printed.count("What is your name?") == 2
+  expect has_in_order(printed, [
+    "Crossroads 2",
+    "| NAME . x someone IŞIK |",
+    "| SUPPER + x someone Işık |",
+    "Fondness 3, grudges 4.",
+  ])
+}
+
 test "A. London isn't London, so I can still win with that" with scenarios {
   answers = honest_answers.replace("Susan", "A. London")
   heard = replies_to(["", "", "name rice", "fear London"], answers)
