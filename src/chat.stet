@@ -6,9 +6,10 @@ import ./hands { Hand }
 import ./hints
 import ./last_board
 import ./lexicon
+import ./marks { is_question }
 import ./memory { Kind, Memory }
 import ./ogre { Ogre }
-import ./phrase { Phrase, is_question, split_words }
+import ./phrase { Phrase, split_words }
 import ./replies { NewWords, Plan, Talk }
 import ./route { Crossroads }
 import ./screen

@@ -1,6 +1,9 @@
 // The player's own words, and the ways that the ogre says them back.
 import printf
 import unicode
+import ./marks {
+  is_double_quote, is_padding, is_punctuation, is_quotation_mark, visible, without_chars,
+}
 
 pub type Phrase {
   pub readonly words: Text,  // as they were typed, for quoting
@@ -17,54 +20,9 @@ pub fn split_words(line: Str) -> List<Text> {
   unicode.words(unmarked).map(word => printf.replace_control_chars(word))
 }
 
-// Returns a word in lower case, without the marks that part or end a sentence.
+// Returns a word in lower case, without any padding (see marks.stet).
 pub fn bare(word: Str) -> Text {
   unicode.name_key(unicode.trim_where(visible(word), is_padding)).replace("’", "'")
-}
-
-fn visible(text: Str) -> Text { without_chars(text, unicode.is_default_ignorable) }
-
-fn without_chars(text: Str, is_unwanted: fn(Char) -> Bool) -> Text {
-  unicode.split_where(text, is_unwanted).join("")
-}
-
-fn is_padding(c: Char) -> Bool {
-  c is ' ' | '.' | ',' | '!' | '?' | ';' | ':' | '=' or is_double_quote(c)
-}
-
-fn is_double_quote(c: Char) -> Bool { c is '"' | '“' | '”' | '„' }
-
-fn is_quotation_mark(c: Char) -> Bool {
-  is_double_quote(c) or c is '\'' | '‘' | '’' | '‚' | '«' | '»' | '‹' | '›' | '」' | '』'
-}
-
-fn is_question_mark(c: Char) -> Bool { c is '?' | '？' }
-
-// Returns the text without the marks that close it, however they're spaced.
-pub fn without_closing_marks(text: Str) -> Str {
-  unicode.split_suffix_where(text, c => {
-    is_padding(c) or is_question_mark(c) or c is '…' | '。' | '！' or is_blank(c)
-  }).0
-}
-
-fn is_blank(c: Char) -> Bool { c.is_space() or unicode.is_default_ignorable(c) }
-
-pub fn is_question(line: Str) -> Bool { before_question_mark(line) is not none }
-
-// Returns none unless the line ends in ? or ？, apart from any spaces, !, ！ and quotation marks.
-pub fn before_question_mark(line: Str) -> Str? {
-  (asked, marks) = unicode.split_suffix_where(line, c => {
-    is_question_mark(c) or c is '!' | '！' or is_quotation_mark(c) or is_blank(c)
-  })
-
-  if marks.chars.any(is_question_mark) { asked } else { none }
-}
-
-// Turns a question into a statement. It keeps any quotation marks, which may close a nickname.
-pub fn without_question_mark(line: Str) -> Text {
-  asked = before_question_mark(line) else return line
-  (kept, rest) = unicode.split_prefix_where(line[asked.size..], c => not is_question_mark(c))
-  "{asked}{kept}{without_chars(rest, c => not is_quotation_mark(c))}"
 }
 
 // A quotation mark at either end stays if there's one inside that may be its partner, and so does
@@ -98,13 +56,6 @@ fn before_initial(text: Str) -> Str? {
 pub fn with_stop(words: Str) -> Text {
   has_stop = ends_in_initials(unicode.trim_where(visible(words), is_quotation_mark))
   if has_stop { words } else { "{words}." }
-}
-
-// This is wider than the padding. Brackets and apostrophes are quoted back, but make no new words.
-fn is_punctuation(c: Char) -> Bool {
-  is_padding(c)
-    or unicode.category(c).label.starts_with("P")
-    or c is '`' | '´' | '<' | '>' | '~' | '^' | '|'  // Unicode calls these symbols.
 }
 
 // Returns none if the words are nothing but punctuation.

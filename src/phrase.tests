@@ -17,14 +17,6 @@ test "marks around any part of an answer are said back in pairs" {
   expect phrase_of(typed + each("", ".")).words == typed
 }
 
-test "any line is a question if it ends in ?, before spaces, ! and quotation marks" (line: Text) {
-  for tail in ["", " \t\r", "\u{a0}", "!!", "\"", "'", "”", "’", " »", "!\" !"] {
-    expect is_question("{line}?{tail}")
-  }
-
-  for tail in [".", ")", " no", " (far)"] { expect not is_question("{line}?{tail}") }
-}
-
 test "words that end in two or more initials keep the last dot, and don't depend on it" {
   start = each("", "Washington ", "Washington,", "the \"real\" ", "5")
   undotted = start + each("D.C", "a.m", "U.S.S.R", "J. R. R", "É.U", "U.E\u{301}", "С.Ш.А")
@@ -136,14 +128,4 @@ test "whatever is typed, the words are safe to print" (line: Text) {
     expect not said.words.char_list().any(c => c.is_unsafe_to_print())
     expect not said.echo().is_empty() and not said.as_name().is_empty()
   }
-}
-
-test "a question loses its mark, and nothing that belongs to the words" {
-  words = each("Mars", "D.C.", "Dwayne \"The Rock\"", "'Yahoo!'", "who? me", "❤\u{fe0f}")
-  expect without_question_mark(words + each("", "?", "?!", "?? ", "?\u{200b}")) == words
-  expect without_question_mark("Dwayne \"The Rock?\"") == "Dwayne \"The Rock\""
-}
-
-test "nothing is a question without its mark" (line: Text) {
-  expect not is_question(without_question_mark(line + each("", "?", "?'?")))
 }

@@ -1,11 +1,9 @@
 // Works out what the player means by a line.
 import unicode
 import ./hands { Hand }
+import ./marks { before_question_mark, is_question, without_closing_marks, without_question_mark }
 import ./memory { Kind }
-import ./phrase {
-  Phrase, bare, before_question_mark, is_question, split_words, without_closing_marks,
-  without_question_mark,
-}
+import ./phrase { Phrase, bare, split_words }
 
 // What a correction puts in a hand, and the sort of thing that it is, if the player said.
 pub data NewWords { phrase: Phrase, sort: Kind? }
