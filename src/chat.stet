@@ -550,11 +550,14 @@ fn ask(prompt: Str) -> Text {
     show(prompt)
     bytes = io.read_stdin_line(system.no_limit) else fail PlayerLeft {}
     line = bytes.utf8_lossy()
-    if replies.is_command(line, "quit|exit|bye|goodbye") { fail PlayerLeft {} }
-    if not replies.is_command(line, "help|rules") { return line }
-
-    narrate(story.rules)
-    show(screen.moods())
+    match replies.read_command(line) {
+      none => return line
+      some(:quit) => fail PlayerLeft {}
+      some(:help) => {
+        narrate(story.rules)
+        show(screen.moods())
+      }
+    }
   }
 }
 

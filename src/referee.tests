@@ -44,11 +44,11 @@ table question(hand: Hand) -> Str {
 }
 
 // An answer about a hand has to have one of these.
-table topic(hand: Hand) -> Str {
-  :name   => "You are|Your name"
-  :fear   => "afraid of|I fear"
-  :supper => "supper"
-  :home   => "My home|I live"
+table topic(hand: Hand) -> [Text] {
+  :name   => ["You are", "Your name"]
+  :fear   => ["afraid of", "I fear"]
+  :supper => ["supper"]
+  :home   => ["My home", "I live"]
 }
 
 fn label(hand: Hand) -> Text { hand.name.upper_ascii() }
@@ -326,8 +326,7 @@ pub fn Referee.take_detour(edit self, detour: Detour) {
       @move("{hand.name}?")
       answer = @holding(hand)
       speech = @speech(manner_for(answer.kind, hand))
-      expect speech.contains(answer.quoted())
-        and topic(hand).split('|').any(sign => speech.contains(sign))
+      expect speech.contains(answer.quoted()) and topic(hand).any(sign => speech.contains(sign))
     }
     :ask_about_words(saying) => for words in saying.ways_to_ask() {
       @move("what about {words}?")

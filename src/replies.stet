@@ -26,6 +26,9 @@ pub type Talk =
   | courtesy(Courtesy)
   | about_tradition(Tradition)
 
+// What the player may do at any prompt.
+pub type Command = help | quit
+
 // What the player may do between two spins.
 pub type Move =
   | walk_on
@@ -40,43 +43,49 @@ pub type Move =
 
 fn Move.acts(self) -> Bool { self is :walk_on | :correct(_, _) | :fix_typo(_, _) }
 
-// In these lists, the choices are parted by |, and a longer one comes before any that begins it.
-const ways_to_change = "correct|change"
-const interjections = "no|actually|well|um|oh|{ways_to_change}"
-const ways_to_walk_on = "walk|walk on|go|go on|next|pass|skip|spin|ok|okay"
-const prepositions = "in|on|at|of"
+// In these lists, a longer choice comes before any that begins it.
+const ways_to_change: List<Text> = ["correct", "change"]
+const interjections: List<Text> = ways_to_change + ["no", "actually", "well", "um", "oh"]
+
+const ways_to_walk_on: List<Text> = [
+  "walk", "walk on", "go", "go on", "next", "pass", "skip", "spin", "ok", "okay",
+]
+
+const prepositions: List<Text> = ["in", "on", "at", "of"]
+
+const greetings: List<Text> = ["hi", "hello", "hey"]
 
 const arrows: List<Text> = ["=>", "->", "-->", "→"]
 
 const ways_to_be_afraid: List<Text> = ["afraid of", "scared of", "frightened of"]
 
-const fear_openers = "your fear|you fear|you should fear|"
-  + ways_to_be_afraid
-    .map(afraid => "you are {afraid}|you're {afraid}|you should be {afraid}|be {afraid}|{afraid}")
-    .join("|")
+const fear_openers: List<Text> = ["you are ", "you're ", "you should be ", "be ", ""].flat_map(
+  start => ways_to_be_afraid.map(afraid => start + afraid)
+) + ["your fear", "you fear", "you should fear"]
 
-const ways_to_say_who = "it is|it's|i am|i'm"
-const name_links = "is|{ways_to_say_who}"
+const ways_to_say_who: List<Text> = ["it is", "it's", "i am", "i'm"]
 
 // The beginnings of a sentence that say which hand it's about.
-table openers(hand: Hand) -> Str {
-  :name   => "my name|my name's|call me"
+table openers(hand: Hand) -> [Text] {
+  :name   => ["my name", "my name's", "call me"]
   :fear   => fear_openers
-  :supper => "your supper|you eat|you should eat|you are having|you're having"
-  :home   => "your home|you live"
+  :supper => ["your supper", "you eat", "you should eat", "you are having", "you're having"]
+  :home   => ["your home", "you live"]
 }
 
-// What may come between those and the answer itself.
-table links(hand: Hand) -> Str {
+const name_links: List<Text> = ways_to_say_who + ["is"]
+
+// What may come between an opener and the answer itself.
+table links(hand: Hand) -> [Text] {
   :name   => name_links
-  :fear   => "is of|is|it is|it's|of"
-  :supper => "is|it is|it's"
-  :home   => "is in|is on|is at|is|it is|it's|in|on|at"
+  :fear   => ["is of", "is", "it is", "it's", "of"]
+  :supper => ["is", "it is", "it's"]
+  :home   => ["is in", "is on", "is at", "is", "it is", "it's", "in", "on", "at"]
 }
 
 // Returns how many of the words are taken up by the first of the choices that they begin with.
-fn match_length(words: [Text], choices: Str) -> Int? {
-  for choice in choices.split('|') {
+fn match_length(words: [Text], choices: [Text]) -> Int? {
+  for choice in choices {
     length = choice.words().count()
     if words.first_items(length).map(word => bare(word)).join(" ") == choice { return length }
   }
@@ -84,20 +93,24 @@ fn match_length(words: [Text], choices: Str) -> Int? {
   none
 }
 
-fn without(words: [Text], choices: Str) -> [Text] { words[match_length(words, choices) else 0..] }
+fn without(words: [Text], choices: [Text]) -> [Text] {
+  words[match_length(words, choices) else 0..]
+}
 
-fn is_one_of(words: [Text], choices: Str) -> Bool {
-  choices.split('|').has(words.map(word => bare(word)).join(" "))
+fn is_one_of(words: [Text], choices: [Text]) -> Bool {
+  choices.has(words.map(word => bare(word)).join(" "))
 }
 
 // Like `is_one_of`, but for words that end the line, so any closing marks may follow them.
-fn is_just(words: [Text], choices: Str) -> Bool {
+fn is_just(words: [Text], choices: [Text]) -> Bool {
   is_one_of(split_words(without_closing_marks(words.join(" "))), choices)
 }
 
-// Returns true if the line is this command and nothing more.
-pub fn is_command(line: Str, command: Str) -> Bool {
-  is_just(split_words(before_question_mark(line) else line), command)
+// Returns none unless the line is a command and nothing more.
+pub fn read_command(line: Str) -> Command? {
+  words = split_words(before_question_mark(line) else line)
+  if is_just(words, ["quit", "exit", "bye", "goodbye"]) { return :quit }
+  if is_just(words, ["help", "rules"]) { :help } else { none }
 }
 
 // Picks out the answer to a hand's question, such as "the Moon" from "You live on the Moon."
@@ -121,9 +134,9 @@ fn after_arrow(words: [Text]) -> List<Text>? {
 
 // Drops the greeting in "Hi, I'm Tom", but not in "Hello Kitty".
 fn without_greeting(words: [Text]) -> [Text] {
-  length = match_length(words, "hi|hello|hey") else return words
+  length = match_length(words, greetings) else return words
   rest = without_joiner(words[length..], is_change: false)
-  if match_length(rest, "{openers(:name)}|{ways_to_say_who}") is none { words } else { rest }
+  if match_length(rest, ways_to_say_who + openers(:name)) is none { words } else { rest }
 }
 
 // Like `read_answer`, but for a correction, which may end with a sort.
@@ -152,7 +165,7 @@ fn sort_named(name: Str) -> Kind? {
 // Picks the answer out of what follows a hand's name or one of its openers.
 fn answer_in(hand: Hand, words: [Text]) -> Phrase? {
   answer = without(words, links(hand))
-  has_tail = hand == :supper and is_one_of(answer.last_items(2), "for supper")
+  has_tail = hand == :supper and is_one_of(answer.last_items(2), ["for supper"])
   Phrase.of(if has_tail { answer[..answer.size - 2] } else { answer })
 }
 
@@ -173,8 +186,8 @@ pub fn read_move(line: Str) -> Move {
 fn move_in(line: Str) -> Move {
   words = split_words(with_space_after_label(line))
   if words.is_empty() or is_just(words, ways_to_walk_on) { return :walk_on }
-  if is_just(words, "hint") { return :hint }
-  if match_length(words, "typo") is some(length) {
+  if is_just(words, ["hint"]) { return :hint }
+  if match_length(words, ["typo"]) is some(length) {
     (hand, spelling) = whole_correction_in(words[length..]) else return :unfinished_typo
     return :fix_typo(hand, spelling)
   }
@@ -186,7 +199,8 @@ fn correction_in(words: [Text]) -> Move {
   sentence = without(words, interjections)
   is_change = match_length(words, ways_to_change) is not none
   for hand in Hand.all {
-    length = match_length(sentence, "{hand.name}|{openers(hand)}") else continue
+    length =
+      match_length(sentence, [hand.name]) else match_length(sentence, openers(hand)) else continue
     rest = sentence[length..]
     (answer, sort) = split_sort(after_arrow(rest) else without_joiner(rest, is_change))
     if answer_in(hand, answer) is some(said) {
@@ -201,8 +215,8 @@ fn correction_in(words: [Text]) -> Move {
 
 fn talk_in(line: Str) -> Talk? {
   words = split_words(without_question_mark(line))
-  if match_length(words, "what if") is some(length) { return :what_if(plan_in(words[length..])) }
-  if match_length(words, "what about") is some(length) {
+  if match_length(words, ["what if"]) is some(length) { return :what_if(plan_in(words[length..])) }
+  if match_length(words, ["what about"]) is some(length) {
     return :about_words(try Phrase.of(words[length..]))
   }
 
@@ -236,7 +250,7 @@ pub fn readings(asked: Phrase) -> List<Text> {
 }
 
 fn plan_in(words: [Text]) -> Plan? {
-  if is_just(without(words, "i"), ways_to_walk_on) { return :walk_on }
+  if is_just(without(words, ["i"]), ways_to_walk_on) { return :walk_on }
   (hand, said) = try whole_correction_in(words)
   :correct(hand, said)
 }
@@ -263,7 +277,7 @@ pub fn can_be_typed_plainly(hand: Hand, words: Phrase) -> Bool {
 // Drops the sign in "home = Mars" or the "to" in "change home to Mars", but not in "name To Lam".
 fn without_joiner(words: [Text], is_change: Bool) -> [Text] {
   if words is ["=" | ":" | "-" | "–" | "—" | "->", ..] { return words[1..] }
-  if is_change { without(words, "to") } else { words }
+  if is_change { without(words, ["to"]) } else { words }
 }
 
 // Turns "home:Mars" into "home Mars", and leaves any other colon alone.

@@ -81,11 +81,11 @@ test "every way to begin a correction goes to the hand that it's about" {
 }
 
 // Each of the ogre's questions, turned round into a reply. These don't come from the game's lists.
-table full_replies(hand: Hand) -> Str {
-  :name   => "My name is _|I am _|It's _"
-  :supper => "You are having _ for supper|You're having _ for supper|_ for supper|It's _"
-  :fear   => "You should be afraid of _|Be afraid of _|Afraid of _|Of _"
-  :home   => "You live in _|You live on _|At _"
+table full_replies(hand: Hand) -> [Text] {
+  :name   => ["My name is _", "I am _", "It's _"]
+  :supper => ["You are having _ for supper", "You're having _ for supper", "_ for supper", "It's _"]
+  :fear   => ["You should be afraid of _", "Be afraid of _", "Afraid of _", "Of _"]
+  :home   => ["You live in _", "You live on _", "At _"]
 }
 
 // Some begin or end like the sentence around them.
@@ -96,7 +96,7 @@ const awkward_answers: List<Text> = [
 test "a reply in the question's own words gives just the answer" {
   hand = each(Hand.all)
   words = each(awkward_answers)
-  for reply in full_replies(hand).split('|') {
+  for reply in full_replies(hand) {
     expect answer(hand, reply.replace("_", words) + ".") == words
   }
 }
@@ -123,7 +123,7 @@ test "wherever I name a hand, an arrow after it makes no difference" {
       expect read_move(named + arrow + rest) == read_move(named + rest)
     }
 
-    for opener in openers(hand).split('|') {
+    for opener in openers(hand) {
       (pointed, plain) = ("{opener} {arrow}{rest}", "{opener} {rest}")
       expect read_move(pointed) == read_move(plain)
       expect read_correction(hand, pointed) == read_correction(hand, plain)
@@ -207,9 +207,9 @@ test "small talk isn't taken for a move" {
 
 test "talking back, or starting a correction and breaking off, never ends the turn" {
   var lines: List<Text> = ["yes", "no", "nope", "never", "wrong", "wait", "what", "I never said so"]
-  for start in interjections.split('|') { lines.push(start) }
+  for start in interjections { lines.push(start) }
   for hand in Hand.all {
-    for start in openers(hand).split('|') { lines.push(start) }
+    for start in openers(hand) { lines.push(start) }
   }
 
   line = each(lines)
@@ -362,7 +362,7 @@ test "any line is read the same with either question mark" (words: Text) {
     for marks in ["?", " ? ", "??", "?!", "!?", "?\"", "'?'"] {
       wide = line + marks.replace("?", "？")
       expect read_move(wide) == read_move(line + marks)
-      expect is_command(wide, "help") == is_command(line + marks, "help")
+      expect read_command(wide) == read_command(line + marks)
     }
   }
 }
@@ -370,9 +370,18 @@ test "any line is read the same with either question mark" (words: Text) {
 test "a hint can be asked for" { expect read_move("Hint?") == :hint }
 
 test "a command has to be the whole line" {
-  expect is_command(" Quit! ", "quit")
-  expect not is_command("quit sulking", "quit")
+  expect read_command(" Quit! ") == :quit
+  expect read_command("quit sulking") is none
 }
+
+const commands: List<(Text, Command)> = [
+  ("help", :help),
+  ("rules", :help),
+  ("quit", :quit),
+  ("exit", :quit),
+  ("bye", :quit),
+  ("goodbye", :quit),
+]
 
 const closing_marks: List<Text> = [
   ".", ",", "!", "?", ";", ":", "=", "\"", "”", "…", "。", "！", "？",
@@ -382,13 +391,13 @@ test "however its closing marks are spaced, a command, hint or way to walk on is
   marks = [each(closing_marks), each(closing_marks + [""])]
   for gap in ["", " ", "  \t", "\u{a0}", "\u{202f}", "\u{3000}"] {
     closing = gap + marks.join(gap)
-    for command in ["help", "rules", "quit", "exit", "bye", "goodbye"] {
-      expect is_command(command + closing, command)
-      expect not is_command("{command}{closing} me{closing}", command)
+    for (word, command) in commands {
+      expect read_command(word + closing) == command
+      expect read_command("{word}{closing} me{closing}") is none
     }
 
     expect read_move("hint{closing}") == :hint
-    for way in ways_to_walk_on.split('|') {
+    for way in ways_to_walk_on {
       expect read_move(way + closing) == if is_question(closing) { :only_asking } else { :walk_on }
       expect read_move("what if I {way}{closing}") == :talk(:what_if(:walk_on))
     }
