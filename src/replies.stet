@@ -4,6 +4,9 @@ import ./hands { Hand }
 import ./marks { before_question_mark, is_question, without_closing_marks, without_question_mark }
 import ./memory { Kind }
 import ./phrase { Phrase, bare, split_words }
+import ./replies/wording {
+  bare_without_closing_marks, bare_without_lone_padding, bare_words, match_length, without_leading,
+}
 
 // What a correction puts in a hand, and the sort of thing that it is, if the player said.
 pub data NewWords { phrase: Phrase, sort: Kind? }
@@ -43,7 +46,6 @@ pub type Move =
 
 fn Move.acts(self) -> Bool { self is :walk_on | :correct(_, _) | :fix_typo(_, _) }
 
-// In these lists, a longer choice comes before any that begins it.
 const ways_to_change: List<Text> = ["correct", "change"]
 const interjections: List<Text> = ways_to_change + ["no", "actually", "well", "um", "oh"]
 
@@ -55,7 +57,12 @@ const prepositions: List<Text> = ["in", "on", "at", "of"]
 
 const greetings: List<Text> = ["hi", "hello", "hey"]
 
+// What may join a hand to its words. Unlike an arrow, a sign needs a space after it.
 const arrows: List<Text> = ["=>", "->", "-->", "→"]
+const joining_signs: List<Text> = ["=", ":", "-", "–", "—"]
+
+// A greeting names no hand, so `arrows` don't apply. Of those, only a lone "->" may follow it.
+const signs_after_greeting: List<Text> = joining_signs + ["->"]
 
 const ways_to_be_afraid: List<Text> = ["afraid of", "scared of", "frightened of"]
 
@@ -83,34 +90,13 @@ table links(hand: Hand) -> [Text] {
   :home   => ["is in", "is on", "is at", "is", "it is", "it's", "in", "on", "at"]
 }
 
-// Returns how many of the words are taken up by the first of the choices that they begin with.
-fn match_length(words: [Text], choices: [Text]) -> Int? {
-  for choice in choices {
-    length = choice.words().count()
-    if words.first_items(length).map(word => bare(word)).join(" ") == choice { return length }
-  }
-
-  none
-}
-
-fn without(words: [Text], choices: [Text]) -> [Text] {
-  words[match_length(words, choices) else 0..]
-}
-
-fn is_one_of(words: [Text], choices: [Text]) -> Bool {
-  choices.has(words.map(word => bare(word)).join(" "))
-}
-
-// Like `is_one_of`, but for words that end the line, so any closing marks may follow them.
-fn is_just(words: [Text], choices: [Text]) -> Bool {
-  is_one_of(split_words(without_closing_marks(words.join(" "))), choices)
-}
-
 // Returns none unless the line is a command and nothing more.
 pub fn read_command(line: Str) -> Command? {
-  words = split_words(before_question_mark(line) else line)
-  if is_just(words, ["quit", "exit", "bye", "goodbye"]) { return :quit }
-  if is_just(words, ["help", "rules"]) { :help } else { none }
+  match bare_without_closing_marks(split_words(before_question_mark(line) else line)) {
+    "help" | "rules" => :help
+    "quit" | "exit" | "bye" | "goodbye" => :quit
+    else => none
+  }
 }
 
 // Picks out the answer to a hand's question, such as "the Moon" from "You live on the Moon."
@@ -135,7 +121,8 @@ fn after_arrow(words: [Text]) -> List<Text>? {
 // Drops the greeting in "Hi, I'm Tom", but not in "Hello Kitty".
 fn without_greeting(words: [Text]) -> [Text] {
   length = match_length(words, greetings) else return words
-  rest = without_joiner(words[length..], is_change: false)
+  has_sign = words.get(length) is some(next) and signs_after_greeting.has(next)
+  rest = if has_sign { words[length + 1..] } else { words[length..] }
   if match_length(rest, ways_to_say_who + openers(:name)) is none { words } else { rest }
 }
 
@@ -164,8 +151,8 @@ fn sort_named(name: Str) -> Kind? {
 
 // Picks the answer out of what follows a hand's name or one of its openers.
 fn answer_in(hand: Hand, words: [Text]) -> Phrase? {
-  answer = without(words, links(hand))
-  has_tail = hand == :supper and is_one_of(answer.last_items(2), ["for supper"])
+  answer = without_leading(words, links(hand))
+  has_tail = hand == :supper and bare_words(answer.last_items(2)) == "for supper"
   Phrase.of(if has_tail { answer[..answer.size - 2] } else { answer })
 }
 
@@ -185,8 +172,9 @@ pub fn read_move(line: Str) -> Move {
 
 fn move_in(line: Str) -> Move {
   words = split_words(with_space_after_label(line))
-  if words.is_empty() or is_just(words, ways_to_walk_on) { return :walk_on }
-  if is_just(words, ["hint"]) { return :hint }
+  whole = bare_without_closing_marks(words)
+  if words.is_empty() or ways_to_walk_on.has(whole) { return :walk_on }
+  if whole == "hint" { return :hint }
   if match_length(words, ["typo"]) is some(length) {
     (hand, spelling) = whole_correction_in(words[length..]) else return :unfinished_typo
     return :fix_typo(hand, spelling)
@@ -196,7 +184,7 @@ fn move_in(line: Str) -> Move {
 }
 
 fn correction_in(words: [Text]) -> Move {
-  sentence = without(words, interjections)
+  sentence = without_leading(words, interjections)
   is_change = match_length(words, ways_to_change) is not none
   for hand in Hand.all {
     length =
@@ -220,7 +208,8 @@ fn talk_in(line: Str) -> Talk? {
     return :about_words(try Phrase.of(words[length..]))
   }
 
-  sentence = plain_sentence(line)
+  asked = split_words(before_question_mark(line) else line)
+  sentence = with_whats_spelled_out(bare_without_lone_padding(asked))
   if unicode.split_prefix_where(sentence, unicode.is_letter).0 == "why" { return :why }
   if is_question(line) and Hand.from_name(sentence) is some(hand) { return :about_hand(hand) }
 
@@ -245,12 +234,17 @@ fn talk_in(line: Str) -> Talk? {
 pub fn readings(asked: Phrase) -> List<Text> {
   whole = split_words(asked.words)
   (unsorted, _) = split_sort(whole)
-  shorter = [without(whole, prepositions), unsorted[..], without(unsorted, prepositions)]
+  shorter = [
+    without_leading(whole, prepositions),
+    unsorted[..],
+    without_leading(unsorted, prepositions),
+  ]
   [asked.key] + shorter.filter_map(words => Phrase.of(words)?.key)
 }
 
 fn plan_in(words: [Text]) -> Plan? {
-  if is_just(without(words, ["i"]), ways_to_walk_on) { return :walk_on }
+  whole = bare_without_closing_marks(without_leading(words, ["i"]))
+  if ways_to_walk_on.has(whole) { return :walk_on }
   (hand, said) = try whole_correction_in(words)
   :correct(hand, said)
 }
@@ -261,10 +255,7 @@ fn whole_correction_in(rest: [Text]) -> (Hand, NewWords)? {
   if correction_in(words) is :correct(hand, some(said)) { (hand, said) } else { none }
 }
 
-// Returns a line's bare words, with "what's" spelled out.
-fn plain_sentence(line: Str) -> Text {
-  words = split_words(before_question_mark(line) else line).map(word => bare(word))
-  sentence = words.filter(word => not word.is_empty()).join(" ")
+fn with_whats_spelled_out(take sentence: Text) -> Text {
   if sentence.strip_prefix("what's ") is some(rest) { "what is {rest}" } else { sentence }
 }
 
@@ -276,8 +267,8 @@ pub fn can_be_typed_plainly(hand: Hand, words: Phrase) -> Bool {
 
 // Drops the sign in "home = Mars" or the "to" in "change home to Mars", but not in "name To Lam".
 fn without_joiner(words: [Text], is_change: Bool) -> [Text] {
-  if words is ["=" | ":" | "-" | "–" | "—" | "->", ..] { return words[1..] }
-  if is_change { without(words, ["to"]) } else { words }
+  if words is [first, ..] and joining_signs.has(first) { return words[1..] }
+  if is_change { without_leading(words, ["to"]) } else { words }
 }
 
 // Turns "home:Mars" into "home Mars", and leaves any other colon alone.

@@ -14,7 +14,7 @@ test "an answer may be bare, or a sentence" {
 }
 
 test "a greeting is dropped before any introduction" {
-  greeting = each("Hi, ", "hi ", "Hello! ", "HEY... ", "Hi - ")
+  greeting = each("Hi, ", "hi ", "Hello! ", "HEY... ", "Hi - ", "Hi -> ")
   introduction = each("I'm", "I’m", "i am", "it's", "It is", "My name is", "my name's", "call me")
   expect answer(:name, "{greeting}{introduction} Tom") == "Tom"
   expect answer(:name, "{greeting}{introduction} Hello Kitty") == "Hello Kitty"
@@ -22,7 +22,8 @@ test "a greeting is dropped before any introduction" {
 }
 
 test "a greeting stays if no introduction follows, or it's another question" {
-  words = each("Hello Kitty", "Hi", "Hey, Jude", "Hello Is Anybody In", "Hiya, I'm Tom")
+  words =
+    each("Hello Kitty", "Hi", "Hey, Jude", "Hello Is Anybody In", "Hiya, I'm Tom", "Hi → I'm Tom")
   expect answer(:name, words) == words
   expect answer(each(Hand.fear, :supper, :home), "Hi, it's Tom") == "Hi, it's Tom"
   expect read_correction(:name, "Hi, I'm Tom")?.phrase == phrase_of("Hi, I'm Tom")
