@@ -11,6 +11,7 @@ import ./memory { Kind, Memory }
 import ./ogre { Ogre }
 import ./phrase { Phrase, split_words }
 import ./replies { NewWords, Plan, Talk }
+import ./replies/answers { read_answer }
 import ./route { Crossroads }
 import ./screen
 import ./story
@@ -508,11 +509,9 @@ fn understand(ogre: Ogre, words: NewWords) -> Memory? {
 
 fn ask_about(hand: Hand) -> Phrase? {
   claim if succeeds { last story.question(asked) returned _ and asked == hand }
-  claim if succeeds {
-    last replies.read_answer returned answer and result == answer
-  }
+  claim if succeeds { last read_answer returned answer and result == answer }
 
-  replies.read_answer(hand, ask(screen.speech(story.question(hand))))
+  read_answer(hand, ask(screen.speech(story.question(hand))))
 }
 
 // Asks a hand's question again between spins, where a question in reply doesn't count.

@@ -4,8 +4,11 @@ import ./hands { Hand }
 import ./marks { before_question_mark, is_question, without_closing_marks, without_question_mark }
 import ./memory { Kind }
 import ./phrase { Phrase, bare, split_words }
+import ./replies/answers {
+  after_arrow, answer_in, joining_signs, openers, ways_to_be_afraid, without_opener,
+}
 import ./replies/wording {
-  bare_without_closing_marks, bare_without_lone_padding, bare_words, match_length, without_leading,
+  bare_without_closing_marks, bare_without_lone_padding, match_length, without_leading,
 }
 
 // What a correction puts in a hand, and the sort of thing that it is, if the player said.
@@ -55,41 +58,6 @@ const ways_to_walk_on: List<Text> = [
 
 const prepositions: List<Text> = ["in", "on", "at", "of"]
 
-const greetings: List<Text> = ["hi", "hello", "hey"]
-
-// What may join a hand to its words. Unlike an arrow, a sign needs a space after it.
-const arrows: List<Text> = ["=>", "->", "-->", "→"]
-const joining_signs: List<Text> = ["=", ":", "-", "–", "—"]
-
-// A greeting names no hand, so `arrows` don't apply. Of those, only a lone "->" may follow it.
-const signs_after_greeting: List<Text> = joining_signs + ["->"]
-
-const ways_to_be_afraid: List<Text> = ["afraid of", "scared of", "frightened of"]
-
-const fear_openers: List<Text> = ["you are ", "you're ", "you should be ", "be ", ""].flat_map(
-  start => ways_to_be_afraid.map(afraid => start + afraid)
-) + ["your fear", "you fear", "you should fear"]
-
-const ways_to_say_who: List<Text> = ["it is", "it's", "i am", "i'm"]
-
-// The beginnings of a sentence that say which hand it's about.
-table openers(hand: Hand) -> [Text] {
-  :name   => ["my name", "my name's", "call me"]
-  :fear   => fear_openers
-  :supper => ["your supper", "you eat", "you should eat", "you are having", "you're having"]
-  :home   => ["your home", "you live"]
-}
-
-const name_links: List<Text> = ways_to_say_who + ["is"]
-
-// What may come between an opener and the answer itself.
-table links(hand: Hand) -> [Text] {
-  :name   => name_links
-  :fear   => ["is of", "is", "it is", "it's", "of"]
-  :supper => ["is", "it is", "it's"]
-  :home   => ["is in", "is on", "is at", "is", "it is", "it's", "in", "on", "at"]
-}
-
 // Returns none unless the line is a command and nothing more.
 pub fn read_command(line: Str) -> Command? {
   match bare_without_closing_marks(split_words(before_question_mark(line) else line)) {
@@ -97,33 +65,6 @@ pub fn read_command(line: Str) -> Command? {
     "quit" | "exit" | "bye" | "goodbye" => :quit
     else => none
   }
-}
-
-// Picks out the answer to a hand's question, such as "the Moon" from "You live on the Moon."
-pub fn read_answer(hand: Hand, line: Str) -> Phrase? {
-  words = split_words(line)
-  sentence = if hand == :name { without_greeting(words) } else { words[..] }
-  answer_in(hand, without_opener(hand, sentence))
-}
-
-fn without_opener(hand: Hand, words: [Text]) -> List<Text> {
-  length = match_length(words, openers(hand)) else return words
-  after_arrow(words[length..]) else words[length..]
-}
-
-// Returns none unless the words begin with an arrow, which needs no space after it.
-fn after_arrow(words: [Text]) -> List<Text>? {
-  first = try words.first()
-  arrow = try arrows.first_where(each => first.starts_with(each))
-  split_words(first[arrow.size..]) + words[1..]
-}
-
-// Drops the greeting in "Hi, I'm Tom", but not in "Hello Kitty".
-fn without_greeting(words: [Text]) -> [Text] {
-  length = match_length(words, greetings) else return words
-  has_sign = words.get(length) is some(next) and signs_after_greeting.has(next)
-  rest = if has_sign { words[length + 1..] } else { words[length..] }
-  if match_length(rest, ways_to_say_who + openers(:name)) is none { words } else { rest }
 }
 
 // Like `read_answer`, but for a correction, which may end with a sort.
@@ -147,13 +88,6 @@ fn split_sort(words: [Text]) -> (List<Text>, Kind?) {
 
 fn sort_named(name: Str) -> Kind? {
   Kind.all.first_where(kind => kind.name == name or kind.label == name)
-}
-
-// Picks the answer out of what follows a hand's name or one of its openers.
-fn answer_in(hand: Hand, words: [Text]) -> Phrase? {
-  answer = without_leading(words, links(hand))
-  has_tail = hand == :supper and bare_words(answer.last_items(2)) == "for supper"
-  Phrase.of(if has_tail { answer[..answer.size - 2] } else { answer })
 }
 
 pub fn read_move(line: Str) -> Move {

@@ -3,6 +3,7 @@ import ./hands { Hand }
 import ./memory { Kind, Memory }
 import ./ogre { Ogre }
 import ./phrase { Phrase, split_words }
+import ./replies { Move, NewWords }
 
 pub fn phrase_of(line: Str) -> Phrase { Phrase.of(split_words(line)) else panic("no words") }
 
@@ -36,3 +37,12 @@ table recalled_question(hand: Hand) -> Str {
 pub fn questions_recalled_in(speech: Str) -> List<Hand> {
   Hand.all.filter(hand => speech.contains(recalled_question(hand)))
 }
+
+pub fn correction(hand: Hand, words: Str, sort: Kind? = none) -> Move {
+  :correct(hand, NewWords { phrase: phrase_of(words), sort })
+}
+
+// Some begin or end like the sentence around them.
+pub const awkward_answers: List<Text> = [
+  "Zork", "To Lam", "to be alone", "tea for two", "a late supper",
+]
