@@ -10,8 +10,9 @@ import ./marks { is_question }
 import ./memory { Kind, Memory }
 import ./ogre { Ogre }
 import ./phrase { Phrase, split_words }
-import ./replies { NewWords, Plan, Talk }
+import ./replies { Plan, Talk }
 import ./replies/answers { read_answer }
+import ./replies/corrections { NewWords, read_correction }
 import ./route { Crossroads }
 import ./screen
 import ./story
@@ -517,13 +518,11 @@ fn ask_about(hand: Hand) -> Phrase? {
 // Asks a hand's question again between spins, where a question in reply doesn't count.
 fn ask_for_correction(hand: Hand) -> NewWords? {
   claim if succeeds { last story.question(asked) returned _ and asked == hand }
-  claim if succeeds {
-    last replies.read_correction returned answer and result == answer
-  }
+  claim if succeeds { last read_correction returned answer and result == answer }
 
   loop {
     line = ask(screen.speech(story.question(hand)))
-    answer = try replies.read_correction(hand, line)
+    answer = try read_correction(hand, line)
     if not is_question(line) { return answer }
 
     narrate(story.only_asking)

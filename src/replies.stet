@@ -1,18 +1,15 @@
 // Works out what the player means by a line.
 import unicode
 import ./hands { Hand }
-import ./marks { before_question_mark, is_question, without_closing_marks, without_question_mark }
-import ./memory { Kind }
-import ./phrase { Phrase, bare, split_words }
-import ./replies/answers {
-  after_arrow, answer_in, joining_signs, openers, ways_to_be_afraid, without_opener,
+import ./marks { before_question_mark, is_question, without_question_mark }
+import ./phrase { Phrase, split_words }
+import ./replies/answers { ways_to_be_afraid }
+import ./replies/corrections {
+  NewWords, correction_in, split_sort, whole_correction_in, with_space_after_label,
 }
 import ./replies/wording {
   bare_without_closing_marks, bare_without_lone_padding, match_length, without_leading,
 }
-
-// What a correction puts in a hand, and the sort of thing that it is, if the player said.
-pub data NewWords { phrase: Phrase, sort: Kind? }
 
 // A whole move, which the player is only thinking of making.
 pub type Plan = walk_on | correct(Hand, NewWords)
@@ -49,9 +46,6 @@ pub type Move =
 
 fn Move.acts(self) -> Bool { self is :walk_on | :correct(_, _) | :fix_typo(_, _) }
 
-const ways_to_change: List<Text> = ["correct", "change"]
-const interjections: List<Text> = ways_to_change + ["no", "actually", "well", "um", "oh"]
-
 const ways_to_walk_on: List<Text> = [
   "walk", "walk on", "go", "go on", "next", "pass", "skip", "spin", "ok", "okay",
 ]
@@ -65,29 +59,6 @@ pub fn read_command(line: Str) -> Command? {
     "quit" | "exit" | "bye" | "goodbye" => :quit
     else => none
   }
-}
-
-// Like `read_answer`, but for a correction, which may end with a sort.
-pub fn read_correction(hand: Hand, line: Str) -> NewWords? {
-  (words, sort) = split_sort(without_opener(hand, split_words(line)))
-  NewWords { phrase: try answer_in(hand, words), sort }
-}
-
-// Takes a sort in round brackets, such as "(far)", off the end of the words.
-fn split_sort(words: [Text]) -> (List<Text>, Kind?) {
-  joined = words.join(" ")
-  if joined.cut_last('(') is (before, some(rest))
-      and rest.cut(')') is (inside, some(after))
-      and without_closing_marks(after).is_empty()
-      and sort_named(inside.trim().lower_ascii()) is some(sort) {
-    return (split_words(before), sort)
-  }
-
-  (words, none)
-}
-
-fn sort_named(name: Str) -> Kind? {
-  Kind.all.first_where(kind => kind.name == name or kind.label == name)
 }
 
 pub fn read_move(line: Str) -> Move {
@@ -114,25 +85,12 @@ fn move_in(line: Str) -> Move {
     return :fix_typo(hand, spelling)
   }
 
-  correction_in(words)
-}
-
-fn correction_in(words: [Text]) -> Move {
-  sentence = without_leading(words, interjections)
-  is_change = match_length(words, ways_to_change) is not none
-  for hand in Hand.all {
-    length =
-      match_length(sentence, [hand.name]) else match_length(sentence, openers(hand)) else continue
-    rest = sentence[length..]
-    (answer, sort) = split_sort(after_arrow(rest) else without_joiner(rest, is_change))
-    if answer_in(hand, answer) is some(said) {
-      return :correct(hand, NewWords { phrase: said, sort })
-    }
-
-    return if sort is none { :correct(hand, none) } else { :only_a_sort }
+  match correction_in(words) {
+    some(:whole(hand, said)) => :correct(hand, said)
+    some(:only_a_hand(hand)) => :correct(hand, none)
+    some(:only_a_sort) => :only_a_sort
+    none => :unclear
   }
-
-  :unclear
 }
 
 fn talk_in(line: Str) -> Talk? {
@@ -183,12 +141,6 @@ fn plan_in(words: [Text]) -> Plan? {
   :correct(hand, said)
 }
 
-// Reads what follows "typo" or "what if". Returns none unless it has both a hand and some words.
-fn whole_correction_in(rest: [Text]) -> (Hand, NewWords)? {
-  words = split_words(with_space_after_label(rest.join(" ")))
-  if correction_in(words) is :correct(hand, some(said)) { (hand, said) } else { none }
-}
-
 fn with_whats_spelled_out(take sentence: Text) -> Text {
   if sentence.strip_prefix("what's ") is some(rest) { "what is {rest}" } else { sentence }
 }
@@ -197,16 +149,4 @@ fn with_whats_spelled_out(take sentence: Text) -> Text {
 // "home in a pickle", and for words that end like a sort or a question.
 pub fn can_be_typed_plainly(hand: Hand, words: Phrase) -> Bool {
   read_move("{hand.name} {words.words}") is :correct(_, some(said)) and said.phrase.key == words.key
-}
-
-// Drops the sign in "home = Mars" or the "to" in "change home to Mars", but not in "name To Lam".
-fn without_joiner(words: [Text], is_change: Bool) -> [Text] {
-  if words is [first, ..] and joining_signs.has(first) { return words[1..] }
-  if is_change { without_leading(words, ["to"]) } else { words }
-}
-
-// Turns "home:Mars" into "home Mars", and leaves any other colon alone.
-fn with_space_after_label(line: Str) -> Text {
-  (label, some(rest)) = line.cut(':') else return line
-  if Hand.from_name(bare(label)) is none { line } else { "{label} {rest}" }
 }

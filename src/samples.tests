@@ -3,7 +3,8 @@ import ./hands { Hand }
 import ./memory { Kind, Memory }
 import ./ogre { Ogre }
 import ./phrase { Phrase, split_words }
-import ./replies { Move, NewWords }
+import ./replies { Move }
+import ./replies/corrections { NewWords }
 
 pub fn phrase_of(line: Str) -> Phrase { Phrase.of(split_words(line)) else panic("no words") }
 

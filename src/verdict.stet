@@ -3,7 +3,7 @@ import ./hands { Hand }
 import ./lexicon
 import ./memory { Memory }
 import ./ogre { Ogre }
-import ./replies { NewWords }
+import ./replies/corrections { NewWords }
 
 // It's holding the words, or it knows them to be of another sort than the player said, or both.
 pub data Refusal { known: Memory, holder: Hand?, is_disputed: Bool }

@@ -1,5 +1,6 @@
-import ../replies { NewWords, read_correction, read_move }
+import ../replies { read_move }
 import ../samples { awkward_answers, correction, phrase_of }
+import ./corrections { NewWords, read_correction }
 
 fn answer(hand: Hand, line: Str) -> Text? { read_answer(hand, line)?.words }
 
