@@ -10,9 +10,10 @@ import ./marks { is_question }
 import ./memory { Kind, Memory }
 import ./ogre { Ogre }
 import ./phrase { Phrase, split_words }
-import ./replies { Plan, Talk }
+import ./replies
 import ./replies/answers { read_answer }
 import ./replies/corrections { NewWords, read_correction }
+import ./replies/talk { Plan, Talk, readings }
 import ./route { Crossroads }
 import ./screen
 import ./story
@@ -372,7 +373,7 @@ fn answer_talk(walk: Walk, talk: Talk, edit voice: Voice) {
   claim before Voice.bluff(_, phrase) {
     talk == :about_words(phrase)
       and walk.ogre.recall(phrase.key) is none
-      and walk.ogre.first_fit(replies.readings(phrase)) is none
+      and walk.ogre.first_fit(readings(phrase)) is none
   }
 
   claim before Voice.boast(_) { talk == :why and walk.ogre.sorest_hand() is none }
@@ -396,8 +397,7 @@ spec fn is_subject(memory: Memory, ogre: Ogre, talk: Talk) -> Bool {
   match talk {
     :about_words(phrase) => match ogre.recall(phrase.key) {
       some(same_words) => same_words == memory
-      none =>
-        Hand.from_name(phrase.key) is none and ogre.first_fit(replies.readings(phrase)) == memory
+      none => Hand.from_name(phrase.key) is none and ogre.first_fit(readings(phrase)) == memory
     }
     :why => ogre.sorest_hand() is some(hand) and ogre.holding(hand) == memory
     else => false
@@ -409,7 +409,7 @@ fn talk_about(ogre: Ogre, phrase: Phrase, edit voice: Voice) {
     tell_both_stories(ogre, memory, edit voice)
   } else if Hand.from_name(phrase.key) is some(hand) {
     speak(voice.tell(hand, ogre.holding(hand)))
-  } else if ogre.first_fit(replies.readings(phrase)) is some(memory) {
+  } else if ogre.first_fit(readings(phrase)) is some(memory) {
     tell_both_stories(ogre, memory, edit voice)
   } else {
     speak(voice.bluff(phrase))

@@ -1,6 +1,6 @@
 // Tries a plan on a copy of the walk, by the real rules. The ogre hears none of it.
 import ./last_board { ends_alike, ends_as_corrected }
-import ./replies { Plan }
+import ./replies/talk { Plan }
 import ./verdict { Refusal }
 import ./walk { Walk }
 

@@ -4,7 +4,8 @@ import ./hints { Hint }
 import ./memory { Kind, Memory }
 import ./ogre { Ogre }
 import ./phrase { Phrase, with_stop }
-import ./replies { Tradition }
+import ./replies
+import ./replies/talk { Tradition }
 import ./route { Crossroads, crossroads_count }
 import ./verdict { Refusal }
 import ./voice { Remark }

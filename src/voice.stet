@@ -4,7 +4,7 @@ import ./hands { Hand }
 import ./memory { Memory, Mood, reaction }
 import ./ogre { Ogre }
 import ./phrase { Phrase, with_stop }
-import ./replies { Courtesy }
+import ./replies/talk { Courtesy }
 import ./retorts
 
 // How the ogre says a line, and what it says.

@@ -2,6 +2,11 @@
 import ../marks { without_closing_marks }
 import ../phrase { bare, split_words }
 
+// These serve for a move, and for a plan.
+pub const ways_to_walk_on: List<Text> = [
+  "walk", "walk on", "go", "go on", "next", "pass", "skip", "spin", "ok", "okay",
+]
+
 // Returns how many of the words are taken up by the first of the choices that they begin with.
 // So a longer choice has to be listed before any that begins it.
 pub fn match_length(words: [Text], choices: [Text]) -> Int? {
