@@ -8,6 +8,7 @@ import ./last_board
 import ./lexicon
 import ./marks { is_question }
 import ./memory { Kind, Memory }
+import ./narration
 import ./ogre { Ogre }
 import ./phrase { Phrase, split_words }
 import ./replies
@@ -16,7 +17,6 @@ import ./replies/corrections { NewWords, read_correction }
 import ./replies/talk { Plan, Talk, readings }
 import ./route { Crossroads }
 import ./screen
-import ./story
 import ./verdict
 import ./voice { Remark, Voice }
 import ./walk { Walk }
@@ -42,40 +42,40 @@ pub fn play(seed: Int) {
   }
 
   // The story ends as the walk did after its last spin.
-  claim before story.last_words(ending, ogre) {
+  claim before narration.last_words(ending, ogre) {
     last Walk.cross(spun) returned _
       and spun.is_over()
       and ending == spun.ending()
       and identical(ogre, spun.ogre)
   }
 
-  claim before story.epilogue(ending) {
+  claim before narration.epilogue(ending) {
     last Walk.cross(spun) returned _ and spun.is_over() and ending == spun.ending()
   }
 
   var voice = Voice(seed)
   {
-    narrate(story.opening)
+    narrate(narration.opening)
     var walk = Walk(interview(edit voice), route.draw(seed))
-    narrate(story.briefing(screen.spins_ahead(walk)))
+    narrate(narration.briefing(screen.spins_ahead(walk)))
     show(screen.moods())
-    _ = ask(story.set_off_prompt)
+    _ = ask(narration.set_off_prompt)
     while not walk.is_over() {
       if walk.may_correct { offer_correction(edit walk, edit voice) }
       cross(edit walk, edit voice)
     }
 
-    speak(story.last_words(walk.ending(), walk.ogre))
-    narrate(story.epilogue(walk.ending()))
+    speak(narration.last_words(walk.ending(), walk.ogre))
+    narrate(narration.epilogue(walk.ending()))
     narrate("(To walk this route again, start with --parade {seed}.)")
   } catch PlayerLeft(_) {
-    speak(story.farewell())
+    speak(narration.farewell())
   }
 }
 
 // The latest announcement was of the crossroads and the spin that this walk comes to next.
 spec fn is_announced(walk: Walk) -> Bool {
-  last story.arrival(crossroads, spin) returned _
+  last narration.arrival(crossroads, spin) returned _
     and Int(crossroads) == walk.passed
     and spin == walk.route[walk.passed]
 }
@@ -90,7 +90,7 @@ fn interview(edit voice: Voice) -> Ogre {
     }
   }
 
-  speak(story.greeting())
+  speak(narration.greeting())
   var answers = List<Memory>()
   for hand in question_order {
     answer = first_answer(hand, answers)
@@ -119,7 +119,7 @@ fn first_answer(hand: Hand, earlier: [Memory]) -> Memory {
   loop {
     phrase = ask_about(hand) else continue
     if earlier.find_where(answer => answer.phrase.key == phrase.key) is some(at) {
-      speak(story.already_holding(phrase, question_order[at]))
+      speak(narration.already_holding(phrase, question_order[at]))
       continue
     }
 
@@ -139,7 +139,7 @@ fn cross(edit walk: Walk, edit voice: Voice) {
   proved require not walk.is_over()
 
   // The bearers call out the very spin that moves the answers.
-  claim before story.arrival(crossroads, spin) {
+  claim before narration.arrival(crossroads, spin) {
     Int(crossroads) == (old walk).passed and spin == (old walk).spins_ahead()[0]
   }
 
@@ -163,7 +163,7 @@ fn cross(edit walk: Walk, edit voice: Voice) {
 
   claim before screen.board(shown) { last Walk.cross(spun) returned _ and identical(shown, spun) }
 
-  narrate(story.arrival(Crossroads.all[walk.passed], walk.route[walk.passed]))
+  narrate(narration.arrival(Crossroads.all[walk.passed], walk.route[walk.passed]))
   walk.cross()
   for remark in voice.take_stock(walk.ogre) { speak(remark) }
   show(screen.board(walk))
@@ -276,13 +276,13 @@ fn hear_move(edit walk: Walk, edit voice: Voice) -> Bool {
       and memory == corrected.ogre.holding(hand)
   }
 
-  match replies.read_move(ask(story.move_prompt)) {
+  match replies.read_move(ask(narration.move_prompt)) {
     :walk_on => return true
-    :only_a_sort => narrate(story.only_a_sort)
+    :only_a_sort => narrate(narration.only_a_sort)
     :fix_typo(hand, words) => fix_typo(edit walk, hand, words, edit voice)
-    :unfinished_typo => narrate(story.typo_form)
-    :only_asking => narrate(story.only_asking)
-    :hint => narrate(story.advice(hints.find(walk)))
+    :unfinished_typo => narrate(narration.typo_form)
+    :only_asking => narrate(narration.only_asking)
+    :hint => narrate(narration.advice(hints.find(walk)))
     :talk(talk) => answer_talk(walk, talk, edit voice)
     :unclear => speak(voice.small_talk(walk.ogre))
     :correct(hand, typed) => {
@@ -318,16 +318,16 @@ fn fix_typo(edit walk: Walk, hand: Hand, words: NewWords, edit voice: Voice) {
   }
 
   // What the ogre says is true of the words, and it always says something.
-  claim before story.already_holding(_, holder) {
+  claim before narration.already_holding(_, holder) {
     holder != hand and (old walk).ogre.holding(holder).phrase.key == words.phrase.key
   }
 
-  claim before story.already_put_down(known) {
+  claim before narration.already_put_down(known) {
     (old walk).ogre.hand_with(words.phrase.key) is none
       and (old walk).ogre.recall(words.phrase.key) == known
   }
 
-  claim before story.knows_better(known) { known == held and words.sort != held.kind }
+  claim before narration.knows_better(known) { known == held and words.sort != held.kind }
   claim before Voice.insist(_, memory) { not is_refused and memory == held.respelled(words.phrase) }
   claim speak called
 
@@ -335,13 +335,13 @@ fn fix_typo(edit walk: Walk, hand: Hand, words: NewWords, edit voice: Voice) {
   is_taken = walk.ogre.is_taken(key, hand)
   if is_taken {
     speak(match walk.ogre.hand_with(key) {
-      some(holder) => story.already_holding(words.phrase, holder)
-      none => story.already_put_down(walk.ogre.recall(key) else panic("it knows these words"))
+      some(holder) => narration.already_holding(words.phrase, holder)
+      none => narration.already_put_down(walk.ogre.recall(key) else panic("it knows these words"))
     })
   }
 
   is_disputed = words.sort is some(sort) and sort != walk.ogre.holding(hand).kind
-  if is_disputed { speak(story.knows_better(walk.ogre.holding(hand))) }
+  if is_disputed { speak(narration.knows_better(walk.ogre.holding(hand))) }
   if is_taken or is_disputed { return }
 
   walk.respell(hand, words.phrase)
@@ -386,10 +386,10 @@ fn answer_talk(walk: Walk, talk: Talk, edit voice: Voice) {
       none => speak(voice.boast())
     }
     :what_if(some(plan)) => suppose(walk, plan)
-    :what_if(none) => narrate(story.plan_form)
+    :what_if(none) => narrate(narration.plan_form)
     :look => show(screen.board(walk))
     :courtesy(courtesy) => speak(voice.return_courtesy(walk.ogre, courtesy))
-    :about_tradition(tradition) => narrate(story.explanation(tradition))
+    :about_tradition(tradition) => narrate(narration.explanation(tradition))
   }
 }
 
@@ -413,13 +413,13 @@ fn talk_about(ogre: Ogre, phrase: Phrase, edit voice: Voice) {
     tell_both_stories(ogre, memory, edit voice)
   } else {
     speak(voice.bluff(phrase))
-    narrate(story.calls_the_bluff)
+    narrate(narration.calls_the_bluff)
   }
 }
 
 fn tell_both_stories(ogre: Ogre, memory: Memory, edit voice: Voice) {
   speak(voice.reminisce(memory, ogre.hand_with(memory.phrase.key)))
-  narrate(story.sets_it_straight(memory))
+  narrate(narration.sets_it_straight(memory))
   show(screen.true_story(memory))
 }
 
@@ -431,18 +431,18 @@ fn suppose(walk: Walk, plan: Plan) {
     forecast.try_out(walk, plan) is :ends_as(finished) and identical(shown, finished)
   }
 
-  claim before story.supposed_ending(ending) {
+  claim before narration.supposed_ending(ending) {
     forecast.try_out(walk, plan) is :ends_as(finished) and ending == finished.ending()
   }
 
   match forecast.try_out(walk, plan) {
     :ends_as(finished) => {
-      narrate(story.supposing)
+      narrate(narration.supposing)
       show(screen.board(finished))
-      narrate(story.supposed_ending(finished.ending()))
+      narrate(narration.supposed_ending(finished.ending()))
     }
-    :needs_sort => narrate(story.plan_needs_sort)
-    :refused(refusal) => narrate(story.would_refuse(refusal))
+    :needs_sort => narrate(narration.plan_needs_sort)
+    :refused(refusal) => narrate(narration.would_refuse(refusal))
   }
 }
 
@@ -487,8 +487,8 @@ fn understand(ogre: Ogre, words: NewWords) -> Memory? {
   }
 
   // A refusal names the hand that really holds the words, or the sort that they really are.
-  claim before story.already_holding(_, hand) { ogre.holding(hand).phrase.key == key }
-  claim before story.knows_better(memory) { ogre.recall(key) == memory }
+  claim before narration.already_holding(_, hand) { ogre.holding(hand).phrase.key == key }
+  claim before narration.knows_better(memory) { ogre.recall(key) == memory }
 
   // Once it's told the sort, it doesn't ask.
   claim if words.sort is not none { ask_for_sort never called }
@@ -497,48 +497,48 @@ fn understand(ogre: Ogre, words: NewWords) -> Memory? {
     :new_words(said) => said
     :must_ask_sort => Memory(words.phrase, try ask_for_sort(words.phrase, is_between_spins: true))
     :old_words(known) => {
-      speak(story.heard_before(known))
+      speak(narration.heard_before(known))
       known
     }
     :refused(refusal) => {
-      if refusal.holder is some(hand) { speak(story.already_holding(words.phrase, hand)) }
-      if refusal.is_disputed { speak(story.knows_better(refusal.known)) }
+      if refusal.holder is some(hand) { speak(narration.already_holding(words.phrase, hand)) }
+      if refusal.is_disputed { speak(narration.knows_better(refusal.known)) }
       none
     }
   }
 }
 
 fn ask_about(hand: Hand) -> Phrase? {
-  claim if succeeds { last story.question(asked) returned _ and asked == hand }
+  claim if succeeds { last narration.question(asked) returned _ and asked == hand }
   claim if succeeds { last read_answer returned answer and result == answer }
 
-  read_answer(hand, ask(screen.speech(story.question(hand))))
+  read_answer(hand, ask(screen.speech(narration.question(hand))))
 }
 
 // Asks a hand's question again between spins, where a question in reply doesn't count.
 fn ask_for_correction(hand: Hand) -> NewWords? {
-  claim if succeeds { last story.question(asked) returned _ and asked == hand }
+  claim if succeeds { last narration.question(asked) returned _ and asked == hand }
   claim if succeeds { last read_correction returned answer and result == answer }
 
   loop {
-    line = ask(screen.speech(story.question(hand)))
+    line = ask(screen.speech(narration.question(hand)))
     answer = try read_correction(hand, line)
     if not is_question(line) { return answer }
 
-    narrate(story.only_asking)
+    narrate(narration.only_asking)
   }
 }
 
 // Asks what the words name. An empty reply takes the words back.
 fn ask_for_sort(phrase: Phrase, is_between_spins: Bool) -> Kind? {
-  speak(story.never_heard_of(phrase))
+  speak(narration.never_heard_of(phrase))
   loop {
-    line = ask(story.kind_prompt)
+    line = ask(narration.kind_prompt)
     reply = try Phrase.of(split_words(line))
     kind = lexicon.recognize(reply) else continue
     if not (is_between_spins and is_question(line)) { return kind }
 
-    narrate(story.only_asking)
+    narrate(narration.only_asking)
   }
 }
 
@@ -552,7 +552,7 @@ fn ask(prompt: Str) -> Text {
       none => return line
       some(:quit) => fail PlayerLeft {}
       some(:help) => {
-        narrate(story.rules)
+        narrate(narration.rules)
         show(screen.moods())
       }
     }

@@ -14,13 +14,14 @@ pub type Voice { rng: random.Rng, next_line: Map<Text, Int> }
 
 pub fn Voice.new(seed: Int) -> Voice { Voice { rng: random.stream(seed, 1), next_line: Map() } }
 
-fn Voice.pick(edit self, topic: Str, lines: [Text]) -> Text {
-  @take_turn(topic, lines, first: @rng.below(lines.size))
+// Begins a new topic at a random line. Every call draws a number, which changes all later draws.
+fn Voice.line_with_random_start(edit self, topic: Str, lines: [Text]) -> Text {
+  @line_with_fixed_start(topic, lines, first: @rng.below(lines.size))
 }
 
-// Talk and typo fixes call this in place of `pick`, so that they don't even change which lines are
-// said after a spin.
-fn Voice.take_turn(edit self, topic: Str, lines: [Text], first: Int = 0) -> Text {
+// Returns a topic's next line, and draws no random number. Talk and typo fixes have to use this, so
+// that they don't even change which lines are said after a spin.
+fn Voice.line_with_fixed_start(edit self, topic: Str, lines: [Text], first: Int = 0) -> Text {
   edit next = @next_line.get_or_insert(topic, first)
   line = lines[next]
   next = (next + 1) % lines.size
@@ -36,7 +37,7 @@ table manner(mood: Mood) -> Str {
 // Reacts to an answer that has just arrived in a hand.
 pub fn Voice.react(edit self, hand: Hand, memory: Memory) -> Remark {
   lines = retorts.about(hand, memory.kind, memory.phrase)
-  speech = @pick("{hand.name} {memory.kind.name}", lines)
+  speech = @line_with_random_start("{hand.name} {memory.kind.name}", lines)
   Remark { manner: manner(reaction(hand, memory.kind)), speech }
 }
 
@@ -80,7 +81,7 @@ table question_it_recalls(hand: Hand) -> Str {
 pub fn Voice.quote(edit self, hand: Hand, memory: Memory) -> Remark {
   asked = question_it_recalls(hand)
   words = "\"{memory.phrase.words}\""
-  speech = @pick("quote", [
+  speech = @line_with_random_start("quote", [
     "Don't give me that look! I asked {asked}, and you said {with_stop(words)} Your very words!",
     "I asked you {asked}. You looked me in the knee and said {with_stop(words)} "
       + "The drummers heard!",
@@ -98,7 +99,7 @@ pub fn Voice.quote(edit self, hand: Hand, memory: Memory) -> Remark {
 pub fn Voice.protest(edit self, hand: Hand, memory: Memory) -> Remark {
   asked = question_it_recalls(hand)
   words = "\"{memory.phrase.words}\""
-  speech = @pick("protest", [
+  speech = @line_with_random_start("protest", [
     "But I asked {asked}, and you SAID {words}! Oh, very well. Give it here.",
     "First it's {words}, and now it isn't. You should see someone about that memory.",
     "So when I asked {asked} and you said {words}, that was a FIB? I'm putting it down.",
@@ -111,7 +112,7 @@ pub fn Voice.protest(edit self, hand: Hand, memory: Memory) -> Remark {
 // Takes a new spelling, and denies that there was ever another.
 pub fn Voice.insist(edit self, memory: Memory) -> Remark {
   words = "\"{memory.phrase.words}\""
-  speech = @take_turn("insist", [
+  speech = @line_with_fixed_start("insist", [
     "Yes, {with_stop(words)} I have always spelled it that way. You were reading it from below.",
     "{words}, just as I have always spelled it. Any smudge was your thumb.",
     "Typo? ME? I have always spelled it {with_stop(words)} I won a prize for it, this afternoon.",
@@ -123,8 +124,8 @@ pub fn Voice.insist(edit self, memory: Memory) -> Remark {
 // Answers a question about a hand, quite sure of what it finds there.
 pub fn Voice.tell(edit self, hand: Hand, memory: Memory) -> Remark {
   mood = reaction(hand, memory.kind)
-  answer = @take_turn("tell {hand.name}", answers(hand, "\"{memory.phrase.words}\""))
-  aside = @take_turn("aside {mood.name}", asides(mood))
+  answer = @line_with_fixed_start("tell {hand.name}", answers(hand, "\"{memory.phrase.words}\""))
+  aside = @line_with_fixed_start("aside {mood.name}", asides(mood))
   Remark { manner: manner(mood), speech: "{answer} {aside}" }
 }
 
@@ -173,13 +174,13 @@ fn asides(mood: Mood) -> List<Text> {
 pub fn Voice.reminisce(edit self, memory: Memory, holder: Hand?) -> Remark {
   words = "\"{memory.phrase.words}\""
   place = if holder is some(hand) {
-    @take_turn("held", [
+    @line_with_fixed_start("held", [
       "{words}? Right here in my {hand.label} hand, and it has never been anywhere else.",
       "I keep {words} in my {hand.label} hand. I was born holding it.",
       "Ah, {with_stop(words)} That's in my {hand.label} hand, exactly where you left it.",
     ])
   } else {
-    @take_turn("put down", [
+    @line_with_fixed_start("put down", [
       "{words}? I put that down. Entirely my own idea.",
       "I put down {words} somewhere back there. Elegantly.",
     ])
@@ -188,7 +189,7 @@ pub fn Voice.reminisce(edit self, memory: Memory, holder: Hand?) -> Remark {
   feeling = feeling_about(memory)
   Remark {
     manner: feeling.manner,
-    speech: "{place} {@take_turn(feeling.name, confessions(feeling))}",
+    speech: "{place} {@line_with_fixed_start(feeling.name, confessions(feeling))}",
   }
 }
 
@@ -232,7 +233,7 @@ fn confessions(feeling: Feeling) -> List<Text> {
 // Claims to know words that it has never held.
 pub fn Voice.bluff(edit self, phrase: Phrase) -> Remark {
   words = "\"{phrase.words}\""
-  speech = @take_turn("bluff", [
+  speech = @line_with_fixed_start("bluff", [
     "{words}? We go back years! I wrote the book on it. A big book. With a lid.",
     "Ah, {with_stop(words)} I could tell you such stories. I won't, but I could.",
     "I was thinking of {words} only last year, before I was built.",
@@ -242,7 +243,7 @@ pub fn Voice.bluff(edit self, phrase: Phrase) -> Remark {
 }
 
 pub fn Voice.boast(edit self) -> Remark {
-  speech = @take_turn("boast", [
+  speech = @line_with_fixed_start("boast", [
     "Why what? Look in all four hands. Not one grudge! I am the most forgiving ogre alive.",
     "Sulk? ME? I'm holding no grudges at all. Other ogres come to me for lessons.",
   ])
@@ -267,13 +268,13 @@ pub fn Voice.return_courtesy(edit self, ogre: Ogre, courtesy: Courtesy) -> Remar
     ]
   }
 
-  Remark { manner: "graciously", speech: @take_turn(courtesy.name, lines) }
+  Remark { manner: "graciously", speech: @line_with_fixed_start(courtesy.name, lines) }
 }
 
 // Answers a line that it can't make anything of, and suggests a question.
 pub fn Voice.small_talk(edit self, ogre: Ogre) -> Remark {
   name = ogre.holding(:name).phrase.as_name()
-  speech = @take_turn("small talk", [
+  speech = @line_with_fixed_start("small talk", [
     "Speak up, {name}, I'm right above the gongs. Which hand? Name, fear, supper or home? "
       + "Or ask me something: who am I?",
     "Fascinating, {name}, but I've no hand free for it. Start with name, fear, supper or home. "
@@ -289,7 +290,7 @@ pub fn Voice.small_talk(edit self, ogre: Ogre) -> Remark {
 fn Voice.brood(edit self, memory: Memory) -> Remark? {
   words = "\"{memory.phrase.words}\""
   if memory.cheer() <= -2 {
-    speech = @pick("grudge", [
+    speech = @line_with_random_start("grudge", [
       "And I have NOT forgiven {with_stop(words)} I forget what for. That only makes it worse.",
       "Whichever hand I open, there it is again: {with_stop(words)} It knows what it did.",
       "I'm not one to hold a grudge. I am holding {words}, which is different.",
@@ -301,7 +302,7 @@ fn Voice.brood(edit self, memory: Memory) -> Remark? {
 
   if memory.cheer() < 2 { return none }
 
-  speech = @pick("fondness", [
+  speech = @line_with_random_start("fondness", [
     "Ah, {with_stop(words)} We've been through so much together. I couldn't tell you what.",
     "Say {words} again. It makes my bamboo go all bendy.",
     "Of all the things I've ever held, {words} is my favourite. Don't tell the other hands.",

@@ -1,7 +1,7 @@
 // `help`, `quit`, the end of the input, and the option `--parade`.
 import server/scenarios { run_command }
 import ../main { with_game_installed }
-import ../story
+import ../narration
 import ./transcripts { has_in_order, honest_answers, play, replies_to, ways_to_a_prompt }
 
 test "quitting, or the end of the input, gets a goodbye" with scenarios {
@@ -38,7 +38,7 @@ test "help ? isn't my name, and quit ? doesn't set off" with scenarios {
 test "between spins, I can leave a space before my closing mark" with scenarios {
   heard = replies_to(["hint ?", "go on ?", "go on !", "quit !", ""])
   expect heard[0].contains("Kadek counts on his fingers")
-  expect heard[1].trim() == story.only_asking
+  expect heard[1].trim() == narration.only_asking
   expect heard[2].contains("Crossroads 2")
   expect heard.size == 4 and heard[3].trim().starts_with("OGRE (waving all four hands)")
 }

@@ -1,6 +1,6 @@
 // A line that ends in a question mark.
 import server/scenarios
-import ../story
+import ../narration
 import ./transcripts { has_in_order, honest_answers, play, play_from_first_crossroads, replies_to }
 
 // Each way to end a turn: what's typed first, and then the line that does it.
@@ -61,7 +61,7 @@ test "a closing mark doesn't hide a sort or a question, and so spend my correcti
   ])
 
   expect heard[0].contains("already holding \"Susan\" in my FEAR hand.")
-  expect heard[1..3].all(reply => reply.trim() == story.only_asking)
+  expect heard[1..3].all(reply => reply.trim() == narration.only_asking)
   expect heard[3].contains("\"fried bananas\"")
   expect heard[..4].all(reply => not reply.contains("Crossroads"))
   expect has_in_order(heard[4], [

@@ -4,7 +4,7 @@ import server/scenarios { run_command }
 import ../hands { Hand }
 import ../main { with_game_installed }
 import ../memory { Kind }
-import ../story
+import ../narration
 import ./players { parades, pick }
 import ./transcripts { all_sorts_of_talk, has_in_order, play_from_first_crossroads, replies_to }
 
@@ -89,7 +89,7 @@ test "on every route, talk changes nothing else that's printed" with scenarios {
     games = ["", "{all_sorts_of_talk}\n"].map(talk => {
       input = opening + moves.map(move => "{talk}{move}\n").join("")
       run_command("--parade {parade}", input: input).stdout
-        .split_text(story.move_prompt)
+        .split_text(narration.move_prompt)
         .list()
         .map(part => "{part}")
     })

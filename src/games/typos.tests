@@ -3,8 +3,8 @@ import random
 import server/scenarios
 import ../hands { Hand }
 import ../main { with_game_installed }
+import ../narration
 import ../referee { Referee, Saying }
-import ../story
 import ./players { answer_at_random, fix_typos_at_random, parades, pick, talk_at_random }
 import ./transcripts {
   has_in_order, honest_answers, play, replies_to, susan_was_put_down, ways_to_a_prompt,
@@ -93,7 +93,7 @@ test "an unfinished typo fix shows the form, and the wrong sort is refused" with
     "look",
   ])
 
-  expect heard[..3].all(reply => reply.trim() == story.typo_form)
+  expect heard[..3].all(reply => reply.trim() == narration.typo_form)
   expect heard[3].contains("I know \"my house\" to be nearby")
   expect play("{mistyped_answers}\n").contains(heard[4])
   expect heard[6] == heard[4].replace("my house", "my home")
