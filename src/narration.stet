@@ -46,7 +46,7 @@ pub fn question(hand: Hand) -> Remark {
 pub fn already_holding(phrase: Phrase, hand: Hand) -> Remark {
   Remark {
     manner: "suspicious",
-    speech: "I'm already holding \"{phrase.words}\" in my {hand.label} hand. Are you trying to "
+    speech: "I'm already holding {phrase.quoted()} in my {hand.label} hand. Are you trying to "
       + "muddle me? Something else!",
   }
 }
@@ -54,7 +54,7 @@ pub fn already_holding(phrase: Phrase, hand: Hand) -> Remark {
 pub fn already_put_down(known: Memory) -> Remark {
   Remark {
     manner: "suspicious",
-    speech: "I put down \"{known.phrase.words}\" back there, and it's quite a different thing. If "
+    speech: "I put down {known.phrase.quoted()} back there, and it's quite a different thing. If "
       + "you want it back, that's a correction, and no typo!",
   }
 }
@@ -62,13 +62,13 @@ pub fn already_put_down(known: Memory) -> Remark {
 pub fn knows_better(known: Memory) -> Remark {
   Remark {
     manner: "firmly",
-    speech: "I know \"{known.phrase.words}\" to be {known.kind.label}, and no brackets will change "
+    speech: "I know {known.phrase.quoted()} to be {known.kind.label}, and no brackets will change "
       + "that. I have a PERFECT memory.",
   }
 }
 
 pub fn never_heard_of(phrase: Phrase) -> Remark {
-  words = "\"{phrase.words}\""
+  words = phrase.quoted()
   Remark {
     manner: "bluffing",
     speech: "Ah yes, {with_stop(words)} I know all about that. But remind me, for the bearers' "
@@ -85,7 +85,7 @@ pub fn heard_before(memory: Memory) -> Remark {
     else => "That rings a gong."
   }
 
-  Remark { manner: "remembering", speech: "\"{memory.phrase.words}\" again? {feeling}" }
+  Remark { manner: "remembering", speech: "{memory.phrase.quoted()} again? {feeling}" }
 }
 
 pub fn farewell() -> Remark {
@@ -176,7 +176,7 @@ pub fn advice(hint: Hint) -> Text {
 }
 
 fn bring_back(hand: Hand, phrase: Phrase) -> Text {
-  move = "Put \"{phrase.words}\" in his {hand.label} hand."
+  move = "Put {phrase.quoted()} in his {hand.label} hand."
   if replies.can_be_typed_plainly(hand, phrase) { return move }
 
   // Square brackets make no new words, and nothing inside them is taken for part of the sentence.
@@ -184,7 +184,7 @@ fn bring_back(hand: Hand, phrase: Phrase) -> Text {
 }
 
 pub fn sets_it_straight(memory: Memory) -> Text {
-  words = "\"{memory.phrase.words}\""
+  words = memory.phrase.quoted()
   "Kadek was watching, and tells you what really happened to {with_stop(words)}"
 }
 
@@ -209,7 +209,7 @@ pub fn supposed_ending(ending: Ending) -> Text {
 const aside = "Kadek answers behind his hand."
 
 pub fn would_refuse(refusal: Refusal) -> Text {
-  words = "\"{refusal.known.phrase.words}\""
+  words = refusal.known.phrase.quoted()
   var reasons = "He'd refuse that."
   if refusal.holder is some(hand) {
     reasons += " He's already holding {words} in his {hand.label} hand."

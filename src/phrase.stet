@@ -82,6 +82,8 @@ fn is_initial(word: Str) -> Bool {
     and unicode.is_letter(letter)
 }
 
+pub fn Phrase.quoted(self) -> Text { "\"{@words}\"" }
+
 // Returns the words from the ogre's side, so that "my house" becomes "your house".
 pub fn Phrase.echo(self) -> Text { @with_each_word(word => from_other_side(word)) }
 

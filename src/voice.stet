@@ -80,7 +80,7 @@ table question_it_recalls(hand: Hand) -> Str {
 // Quotes the player's exact words, as the answer to the question of the hand that they're in.
 pub fn Voice.quote(edit self, hand: Hand, memory: Memory) -> Remark {
   asked = question_it_recalls(hand)
-  words = "\"{memory.phrase.words}\""
+  words = memory.phrase.quoted()
   speech = @line_with_random_start("quote", [
     "Don't give me that look! I asked {asked}, and you said {with_stop(words)} Your very words!",
     "I asked you {asked}. You looked me in the knee and said {with_stop(words)} "
@@ -98,7 +98,7 @@ pub fn Voice.quote(edit self, hand: Hand, memory: Memory) -> Remark {
 // Objects to losing an answer, before it gives in.
 pub fn Voice.protest(edit self, hand: Hand, memory: Memory) -> Remark {
   asked = question_it_recalls(hand)
-  words = "\"{memory.phrase.words}\""
+  words = memory.phrase.quoted()
   speech = @line_with_random_start("protest", [
     "But I asked {asked}, and you SAID {words}! Oh, very well. Give it here.",
     "First it's {words}, and now it isn't. You should see someone about that memory.",
@@ -111,7 +111,7 @@ pub fn Voice.protest(edit self, hand: Hand, memory: Memory) -> Remark {
 
 // Takes a new spelling, and denies that there was ever another.
 pub fn Voice.insist(edit self, memory: Memory) -> Remark {
-  words = "\"{memory.phrase.words}\""
+  words = memory.phrase.quoted()
   speech = @line_with_fixed_start("insist", [
     "Yes, {with_stop(words)} I have always spelled it that way. You were reading it from below.",
     "{words}, just as I have always spelled it. Any smudge was your thumb.",
@@ -124,7 +124,7 @@ pub fn Voice.insist(edit self, memory: Memory) -> Remark {
 // Answers a question about a hand, quite sure of what it finds there.
 pub fn Voice.tell(edit self, hand: Hand, memory: Memory) -> Remark {
   mood = reaction(hand, memory.kind)
-  answer = @line_with_fixed_start("tell {hand.name}", answers(hand, "\"{memory.phrase.words}\""))
+  answer = @line_with_fixed_start("tell {hand.name}", answers(hand, memory.phrase.quoted()))
   aside = @line_with_fixed_start("aside {mood.name}", asides(mood))
   Remark { manner: manner(mood), speech: "{answer} {aside}" }
 }
@@ -172,7 +172,7 @@ fn asides(mood: Mood) -> List<Text> {
 
 // Gives its own version of some words: the hand that holds them, if any, and how it feels.
 pub fn Voice.reminisce(edit self, memory: Memory, holder: Hand?) -> Remark {
-  words = "\"{memory.phrase.words}\""
+  words = memory.phrase.quoted()
   place = if holder is some(hand) {
     @line_with_fixed_start("held", [
       "{words}? Right here in my {hand.label} hand, and it has never been anywhere else.",
@@ -232,7 +232,7 @@ fn confessions(feeling: Feeling) -> List<Text> {
 
 // Claims to know words that it has never held.
 pub fn Voice.bluff(edit self, phrase: Phrase) -> Remark {
-  words = "\"{phrase.words}\""
+  words = phrase.quoted()
   speech = @line_with_fixed_start("bluff", [
     "{words}? We go back years! I wrote the book on it. A big book. With a lid.",
     "Ah, {with_stop(words)} I could tell you such stories. I won't, but I could.",
@@ -288,7 +288,7 @@ pub fn Voice.small_talk(edit self, ogre: Ogre) -> Remark {
 
 // Dwells on how it has come to feel about an answer. Returns none unless it feels strongly.
 fn Voice.brood(edit self, memory: Memory) -> Remark? {
-  words = "\"{memory.phrase.words}\""
+  words = memory.phrase.quoted()
   if memory.cheer() <= -2 {
     speech = @line_with_random_start("grudge", [
       "And I have NOT forgiven {with_stop(words)} I forget what for. That only makes it worse.",
