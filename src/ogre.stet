@@ -5,11 +5,19 @@ import ./phrase { Phrase }
 
 pub type Ogre {
   held: [Memory; 4],            // in the order of Hand
-  put_down: Map<Text, Memory>,  // by key, in case the words are said again
+  put_down: Map<Text, Memory>,  // by key, until the words are said again
+
+  // Keys, in the order that they were first put down, to break a tie for a hint or `what about`.
+  // Words keep their place if they're said again, unless they're then respelled.
+  spare_order: List<Text>,
 }
   // No words are in two hands at once.
   claim every a: Hand, b: Hand { a == b or @holding(a).phrase.key != @holding(b).phrase.key }
+
+  // Words that are put down are in no hand, and have a place in the order.
   claim every key, memory in @put_down { memory.phrase.key == key }
+  claim every hand: Hand { not @put_down.has(@holding(hand).phrase.key) }
+  claim every key, _ in @put_down { @spare_order.has(key) }
 
   // Words that it has heard are never forgotten, and nor is any grudge or fondness for them.
   // `respell` claims the same of the words under their new spelling.
@@ -48,7 +56,7 @@ pub fn Ogre.hearing(name: Memory, fear: Memory, supper: Memory, home: Memory) ->
     if held[..later].any(earlier => earlier.phrase.key == held[later].phrase.key) { return none }
   }
 
-  Ogre { held, put_down: Map() }
+  Ogre { held, put_down: Map(), spare_order: [] }
 }
 
 pub fn Ogre.holding(self, hand: Hand) -> read Memory { @held[Int(hand)] }
@@ -82,8 +90,7 @@ pub fn Ogre.spare_answers(self) -> List<Memory> {
     if @hand_with(key) is none and @recall(key) is some(memory) { result.has(memory) }
   }
 
-  // Words that have been said again are still in `put_down`, with their old feelings.
-  @put_down.values().filter(memory => @hand_with(memory.phrase.key) is none)
+  @spare_order.filter_map(key => copy @put_down.get(key))
 }
 
 // Returns the words that fit one of these keys, from the first hand that has any, or else put down.
@@ -149,9 +156,10 @@ pub fn Ogre.correct(edit self, hand: Hand, said: Memory, occasion: Occasion) {
     other == hand or @holding(other) == (old self).holding(other)
   }
 
-  incoming = (@put_down.get(said.phrase.key) else said).landed_in(hand, occasion)
+  incoming = (@put_down.swap_remove(said.phrase.key) else said).landed_in(hand, occasion)
   outgoing = replace(edit @held[Int(hand)], incoming)
   @put_down[outgoing.phrase.key] = outgoing.put_down_from(hand, occasion)
+  @spare_order.push_unique(outgoing.phrase.key)
 }
 
 // Returns true if a spelling belongs to other words than this hand's, whether held or put down.
@@ -166,9 +174,7 @@ pub fn Ogre.respell(edit self, hand: Hand, phrase: Phrase) {
   claim @is_respelling_of(old self, hand, phrase)
 
   misspelled = replace(edit @held[Int(hand)], @holding(hand).respelled(phrase))
-
-  // If the words were once put down, the old spelling would otherwise bring back a second copy.
-  @put_down.retain((key, _) => key != misspelled.phrase.key)
+  @spare_order.retain(key => key != misspelled.phrase.key)
 }
 
 // All is as it was, except that this hand's words now go by this spelling, and by no other.

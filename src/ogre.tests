@@ -29,6 +29,16 @@ test "a grudge can't be washed off by taking the words back and saying them agai
   expect ogre.holding(:name).kind == :near
 }
 
+test "words that are said again are no longer put down, but keep their place among the spares" {
+  var ogre = susans_ogre()
+  ogre.correct(:fear, said("wasps", :fright), :correction_after(1))
+  ogre.correct(:name, said("geese", :fright), :correction_after(2))
+  expect ogre.put_down.keys() == ["susan"]
+
+  ogre.correct(:name, said("Bob", :someone), :correction_after(3))
+  expect ogre.spare_answers().map(memory => memory.phrase.words) == ["geese", "Susan"]
+}
+
 test "the same words can't start in two hands" {
   susan = said("Susan", :someone)
   expect Ogre.hearing(susan, said("geese", :fright), said("rice", :food), susan) is none
