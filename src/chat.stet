@@ -331,18 +331,16 @@ fn fix_typo(edit walk: Walk, hand: Hand, words: NewWords, edit voice: Voice) {
   claim before Voice.insist(_, memory) { not is_refused and memory == held.respelled(words.phrase) }
   claim speak called
 
-  key = words.phrase.key
-  is_taken = walk.ogre.is_taken(key, hand)
-  if is_taken {
-    speak(match walk.ogre.hand_with(key) {
-      some(holder) => narration.already_holding(words.phrase, holder)
-      none => narration.already_put_down(walk.ogre.recall(key) else panic("it knows these words"))
-    })
-  }
+  if verdict.weigh_spelling(walk.ogre, hand, words) is some(refusal) {
+    match refusal.clash {
+      some(:held_in(holder)) => speak(narration.already_holding(words.phrase, holder))
+      some(:put_down(known)) => speak(narration.already_put_down(known))
+      none => {}
+    }
 
-  is_disputed = words.sort is some(sort) and sort != walk.ogre.holding(hand).kind
-  if is_disputed { speak(narration.knows_better(walk.ogre.holding(hand))) }
-  if is_taken or is_disputed { return }
+    if refusal.is_disputed { speak(narration.knows_better(walk.ogre.holding(hand))) }
+    return
+  }
 
   walk.respell(hand, words.phrase)
   speak(voice.insist(walk.ogre.holding(hand)))

@@ -1,4 +1,4 @@
-// What the ogre would make of a correction's words, worked out before anyone speaks.
+// What the ogre would make of the words of a correction or a typo fix, before anyone speaks.
 import ./hands { Hand }
 import ./lexicon
 import ./memory { Memory }
@@ -23,8 +23,32 @@ pub fn weigh(ogre: Ogre, words: NewWords) -> Verdict {
   }
 
   holder = ogre.hand_with(words.phrase.key)
-  is_disputed = words.sort is some(sort) and sort != known.kind
+  is_disputed = disputes_sort(known, words)
   if holder is none and not is_disputed { return :old_words(known) }
 
   :refused(Refusal { known, holder, is_disputed })
+}
+
+// Where the other words are that already have a spelling.
+pub type Clash = held_in(Hand) | put_down(Memory)
+
+// Other words have the spelling, or the hand's are of another sort than the player said, or both.
+pub data SpellingRefusal { clash: Clash?, is_disputed: Bool }
+
+// Returns none if it would take this spelling for the words in the hand.
+pub fn weigh_spelling(ogre: Ogre, hand: Hand, words: NewWords) -> SpellingRefusal? {
+  clash = clash_with(ogre, hand, words.phrase.key)
+  is_disputed = disputes_sort(ogre.holding(hand), words)
+  if clash is none and not is_disputed { return none }
+
+  SpellingRefusal { clash, is_disputed }
+}
+
+fn clash_with(ogre: Ogre, hand: Hand, key: Str) -> Clash? {
+  holder = ogre.hand_with(key) else return :put_down(try ogre.recall(key))
+  if holder == hand { none } else { :held_in(holder) }
+}
+
+fn disputes_sort(known: Memory, words: NewWords) -> Bool {
+  words.sort is some(sort) and sort != known.kind
 }
