@@ -190,8 +190,8 @@ fn offer_correction(edit walk: Walk, edit voice: Voice) {
     last replies.read_move(line) returned _ and not is_question(line)
   }
 
-  claim if succeeds { was_told() }
-  claim if not walk.may_correct { was_told() }
+  claim if succeeds { last_line_was_no_question() }
+  claim if not walk.may_correct { last_line_was_no_question() }
 
   loop {
     if hear_move(edit walk, edit voice) { return }
@@ -230,51 +230,24 @@ fn hear_move(edit walk: Walk, edit voice: Voice) -> Bool {
 
   claim if succeeds and last replies.read_move returned :fix_typo(_, _) { not result }
 
-  // A correction goes into the hand that the player named, and no other hand changes.
-  claim if not walk.may_correct {
-    last replies.read_move returned :correct(named, _)
-      and last understand returned some(said)
-      and walk.ogre.holding(named) == ((old walk).ogre.recall(said.phrase.key) else said).landed_in(
-        named,
-        :correction_after(walk.passed),
-      )
-      and every other: Hand {
-        other == named or walk.ogre.holding(other) == (old walk).ogre.holding(other)
-      }
-  }
-
-  // The words are those of the player's line, or of their reply if it named only a hand.
-  claim before understand(_, words) {
+  // A correction gets the hand and the words of the player's line, and the walk as it stood.
+  claim before make_correction(given, hand, words, _) {
     last replies.read_move returned :correct(named, typed)
-      and (typed == words
-        or (typed is none
-          and last ask_for_correction(asked) returned some(reply)
-          and asked == named
-          and reply == words))
+      and hand == named
+      and words == typed
+      and identical(given, old walk)
   }
 
-  // A correction leads to the last board that's forecast for the same words.
+  // The walk is left as that made it, and nothing else does any of its job.
   claim if not walk.may_correct {
-    last replies.read_move returned :correct(named, _)
-      and last understand returned some(said)
-      and last_board.ends_as_corrected(walk, old walk, named, said)
+    last make_correction(corrected, _, _, _) returned true and identical(walk, corrected)
   }
 
-  // Words that it has understood always make a correction.
   claim if succeeds and understand returned some(_) { not walk.may_correct }
-
-  // The ogre protests about what that hand held, and then reacts to what it holds now.
-  claim before Voice.protest(_, hand, memory) {
-    last replies.read_move returned :correct(named, _)
-      and hand == named
-      and memory == (old walk).ogre.holding(hand)
-  }
-
-  claim before Voice.react(_, hand, memory) {
-    last Walk.correct(corrected, named, _) returned _
-      and hand == named
-      and memory == corrected.ogre.holding(hand)
-  }
+  claim never uses understand except [make_correction]
+  claim never uses Voice.protest except [make_correction]
+  claim never uses Voice.react except [make_correction]
+  claim replies.read_move.calls.size <= 1
 
   match replies.read_move(ask(narration.move_prompt)) {
     :walk_on => return true
@@ -285,18 +258,68 @@ fn hear_move(edit walk: Walk, edit voice: Voice) -> Bool {
     :hint => narrate(narration.advice(hints.find(walk)))
     :talk(talk) => answer_talk(walk, talk, edit voice)
     :unclear => speak(voice.small_talk(walk.ogre))
-    :correct(hand, typed) => {
-      words = typed else ask_for_correction(hand) else return false
-      said = understand(walk.ogre, words) else return false
-      speak(voice.protest(hand, walk.ogre.holding(hand)))
-      prove (walk.ogre.recall(said.phrase.key) else said) == said
-      walk.correct(hand, said)
-      speak(voice.react(hand, walk.ogre.holding(hand)))
-      return true
-    }
+    :correct(hand, typed) => return make_correction(edit walk, hand, typed, edit voice)
   }
 
   false
+}
+
+// Puts words in a hand, and first asks for them if none were typed. Returns false if they're
+// refused or taken back.
+fn make_correction(edit walk: Walk, hand: Hand, typed: NewWords?, edit voice: Voice) -> Bool {
+  proved require walk.may_correct
+
+  claim walk.route == old walk.route and walk.passed == old walk.passed
+  claim if succeeds { result == not walk.may_correct }
+  claim if walk.may_correct { identical(walk, old walk) }
+
+  // A correction goes into this hand, and no other hand changes.
+  claim if not walk.may_correct {
+    last understand returned some(said)
+      and walk.ogre.holding(hand) == ((old walk).ogre.recall(said.phrase.key) else said).landed_in(
+        hand,
+        :correction_after(walk.passed),
+      )
+      and every other: Hand {
+        other == hand or walk.ogre.holding(other) == (old walk).ogre.holding(other)
+      }
+  }
+
+  // The words are those of the player's line, or of their reply if it named only a hand.
+  claim before understand(_, words) {
+    typed == words
+      or (typed is none
+        and last ask_for_correction(asked) returned some(reply)
+        and asked == hand
+        and reply == words)
+  }
+
+  // A correction leads to the last board that's forecast for the same words.
+  claim if not walk.may_correct {
+    last understand returned some(said) and last_board.ends_as_corrected(walk, old walk, hand, said)
+  }
+
+  // Words that it has understood always make a correction.
+  claim if succeeds and understand returned some(_) { not walk.may_correct }
+
+  // The ogre protests about what the hand held, and then reacts to what it holds now.
+  claim before Voice.protest(_, about, memory) {
+    about == hand and memory == (old walk).ogre.holding(hand)
+  }
+
+  claim before Voice.react(_, about, memory) {
+    last Walk.correct(corrected, named, _) returned _
+      and about == named
+      and memory == corrected.ogre.holding(about)
+  }
+
+  words = typed else ask_for_correction(hand) else return false
+  said = understand(walk.ogre, words) else return false
+  speak(voice.protest(hand, walk.ogre.holding(hand)))
+  prove (walk.ogre.recall(said.phrase.key) else said) == said
+  walk.correct(hand, said)
+  speak(voice.react(hand, walk.ogre.holding(hand)))
+  true
 }
 
 // Respells a hand's words, or gives each reason why it can't.
@@ -444,8 +467,7 @@ fn suppose(walk: Walk, plan: Plan) {
   }
 }
 
-// The player's latest line wasn't a question.
-spec fn was_told() -> Bool { last ask returned line and not is_question(line) }
+spec fn last_line_was_no_question() -> Bool { last ask returned line and not is_question(line) }
 
 // Returns none if the ogre is already holding the words, or knows them to be of another sort, or
 // the player takes them back.
