@@ -1,30 +1,25 @@
-// The conversation from start to finish. No other module reads or prints.
-import io
-import system
+// The conversation from start to finish. The modules in chat/ have its parts.
+import ./chat/interview { interview }
+import ./chat/prompts { PlayerLeft, ask, ask_for_correction, ask_for_sort, narrate, show, speak }
+import ./chat/spins { cross }
 import ./forecast
 import ./hands { Hand }
 import ./hints
 import ./last_board
 import ./lexicon
 import ./marks { is_question }
-import ./memory { Kind, Memory }
+import ./memory { Memory }
 import ./narration
 import ./ogre { Ogre }
-import ./phrase { Phrase, split_words }
+import ./phrase { Phrase }
 import ./replies
-import ./replies/answers { read_answer }
-import ./replies/corrections { NewWords, read_correction }
+import ./replies/corrections { NewWords }
 import ./replies/talk { Plan, Talk, readings }
-import ./route { Crossroads }
+import ./route
 import ./screen
 import ./verdict
-import ./voice { Remark, Voice }
+import ./voice { Voice }
 import ./walk { Walk }
-
-// The player has quit, or the input has ended.
-type PlayerLeft {}
-
-const question_order: [Hand; 4] = [:name, :supper, :fear, :home]
 
 pub fn play(seed: Int) {
   // There's one walk, so the route and the feelings can't be lost by starting another.
@@ -71,102 +66,6 @@ pub fn play(seed: Int) {
   } catch PlayerLeft(_) {
     speak(narration.farewell())
   }
-}
-
-// The latest announcement was of the crossroads and the spin that this walk comes to next.
-spec fn is_announced(walk: Walk) -> Bool {
-  last narration.arrival(crossroads, spin) returned _
-    and Int(crossroads) == walk.passed
-    and spin == walk.route[walk.passed]
-}
-
-fn interview(edit voice: Voice) -> Ogre {
-  // Each hand starts with the answer to its own question.
-  claim if succeeds {
-    every hand: Hand {
-      any first_answer(asked, _) returned answer {
-        asked == hand and result.holding(hand) == answer.landed_in(hand, :opening_question)
-      }
-    }
-  }
-
-  speak(narration.greeting())
-  var answers = List<Memory>()
-  for hand in question_order {
-    answer = first_answer(hand, answers)
-    speak(voice.react(hand, answer))
-    answers.push(answer)
-  }
-
-  Ogre.hearing(name: answers[0], fear: answers[2], supper: answers[1], home: answers[3])
-    else panic("a repeated answer was asked for again")
-}
-
-// Asks a hand's question until there's an answer that differs from the earlier ones.
-fn first_answer(hand: Hand, earlier: [Memory]) -> Memory {
-  claim if succeeds {
-    earlier.all(answer => answer.phrase.key != result.phrase.key)
-  }
-
-  claim if succeeds {
-    last ask_about(asked) returned some(phrase) and asked == hand and result.phrase == phrase
-  }
-
-  claim if succeeds {
-    result.grudges == 0 and result.fondness == 0 and result.story.is_empty()
-  }
-
-  loop {
-    phrase = ask_about(hand) else continue
-    if earlier.find_where(answer => answer.phrase.key == phrase.key) is some(at) {
-      speak(narration.already_holding(phrase, question_order[at]))
-      continue
-    }
-
-    // The question shows what sort of thing the answer is, except how far off a home may be.
-    kind: Kind? = match hand {
-      :name => :someone
-      :supper => lexicon.recognize(phrase) else :food
-      :fear => lexicon.recognize(phrase) else :fright
-      :home => lexicon.recognize_for_sure(phrase) else ask_for_sort(phrase, is_between_spins: false)
-    }
-
-    if kind is some(known) { return Memory(phrase, known) }
-  }
-}
-
-fn cross(edit walk: Walk, edit voice: Voice) {
-  proved require not walk.is_over()
-
-  // The bearers call out the very spin that moves the answers.
-  claim before narration.arrival(crossroads, spin) {
-    Int(crossroads) == (old walk).passed and spin == (old walk).spins_ahead()[0]
-  }
-
-  claim before Walk.cross(spun) { is_announced(spun) }
-
-  spec announced = (old walk).spins_ahead()[0]
-  claim walk.route == old walk.route and walk.passed == old walk.passed + 1
-  claim walk.may_correct == not walk.is_over()
-  claim every hand: Hand {
-    walk.ogre.holding(hand.after(announced))
-      == (old walk).ogre.holding(hand).landed_in(hand.after(announced), :crossroads(walk.passed))
-  }
-
-  // Walking on leads to the last board that was forecast.
-  claim last_board.ends_alike(walk, old walk)
-
-  // The ogre talks about its hands as the spin left them, and the board shows the same.
-  claim before Voice.take_stock(_, ogre) {
-    last Walk.cross(spun) returned _ and identical(ogre, spun.ogre)
-  }
-
-  claim before screen.board(shown) { last Walk.cross(spun) returned _ and identical(shown, spun) }
-
-  narrate(narration.arrival(Crossroads.all[walk.passed], walk.route[walk.passed]))
-  walk.cross()
-  for remark in voice.take_stock(walk.ogre) { speak(remark) }
-  show(screen.board(walk))
 }
 
 // Talks until the player has made one correction or walks on.
@@ -527,60 +426,3 @@ fn understand(ogre: Ogre, words: NewWords) -> Memory? {
     }
   }
 }
-
-fn ask_about(hand: Hand) -> Phrase? {
-  claim if succeeds { last narration.question(asked) returned _ and asked == hand }
-  claim if succeeds { last read_answer returned answer and result == answer }
-
-  read_answer(hand, ask(screen.speech(narration.question(hand))))
-}
-
-// Asks a hand's question again between spins, where a question in reply doesn't count.
-fn ask_for_correction(hand: Hand) -> NewWords? {
-  claim if succeeds { last narration.question(asked) returned _ and asked == hand }
-  claim if succeeds { last read_correction returned answer and result == answer }
-
-  loop {
-    line = ask(screen.speech(narration.question(hand)))
-    answer = try read_correction(hand, line)
-    if not is_question(line) { return answer }
-
-    narrate(narration.only_asking)
-  }
-}
-
-// Asks what the words name. An empty reply takes the words back.
-fn ask_for_sort(phrase: Phrase, is_between_spins: Bool) -> Kind? {
-  speak(narration.never_heard_of(phrase))
-  loop {
-    line = ask(narration.kind_prompt)
-    reply = try Phrase.of(split_words(line))
-    kind = lexicon.recognize(reply) else continue
-    if not (is_between_spins and is_question(line)) { return kind }
-
-    narrate(narration.only_asking)
-  }
-}
-
-// Reads a reply. Wherever it asks, the player may get help or quit.
-fn ask(prompt: Str) -> Text {
-  loop {
-    show(prompt)
-    bytes = io.read_stdin_line(system.no_limit) else fail PlayerLeft {}
-    line = bytes.utf8_lossy()
-    match replies.read_command(line) {
-      none => return line
-      some(:quit) => fail PlayerLeft {}
-      some(:help) => {
-        narrate(narration.rules)
-        show(screen.moods())
-      }
-    }
-  }
-}
-
-fn narrate(text: Str) { show(screen.prose(text)) }
-
-fn speak(remark: Remark) { show(screen.speech(remark)) }
-
-fn show(block: Str) { Console.print("\n{block}") }
