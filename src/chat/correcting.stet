@@ -17,7 +17,7 @@ pub fn make_correction(edit walk: Walk, hand: Hand, typed: NewWords?, edit voice
   proved require walk.may_correct
 
   claim walk.route == old walk.route and walk.passed == old walk.passed
-  claim if succeeds { result == not walk.may_correct }
+  claim if succeeds { result == not walk.may_correct } else { walk.may_correct }
   claim if walk.may_correct { identical(walk, old walk) }
 
   // A correction goes into this hand, and no other hand changes.

@@ -84,14 +84,16 @@ fn hear_move(edit walk: Walk, edit voice: Voice) -> Bool {
 
   // The walk is left as that made it, and nothing else does any of its job.
   claim if not walk.may_correct {
-    last make_correction(corrected, _, _, _) returned true and identical(walk, corrected)
+    last replies.read_move returned :correct(named, _)
+      and last make_correction(corrected, hand, _, _) returned true
+      and hand == named
+      and identical(walk, corrected)
   }
 
   claim if succeeds and understand returned some(_) { not walk.may_correct }
   claim never uses understand except [make_correction]
   claim never uses Voice.protest except [make_correction]
   claim never uses Voice.react except [make_correction]
-  claim replies.read_move.calls.size <= 1
 
   match replies.read_move(ask(narration.move_prompt)) {
     :walk_on => return true
