@@ -1,7 +1,8 @@
 // Proves that a careful talker can always win, by playing one recipe on the real rules. The game
 // doesn't run this. Spoiler: the recipe is three new frights, and then somewhere far away.
 import ./hands { Hand }
-import ./memory { Kind, Memory, reaction }
+import ./last_board { bound_for, ends_alike, last_row, still_to_feel }
+import ./memory { Kind, Memory }
 import ./ogre { Ogre }
 import ./phrase { Phrase }
 import ./route { Route, crossroads_count }
@@ -33,53 +34,21 @@ fn has_won(walk: Walk) -> Bool {
   proved require walk.is_over()
 
   claim result
-    == (final_kind(walk, :home) == :far
-      and final_cheer(walk, :name)
-          + final_cheer(walk, :fear)
-          + final_cheer(walk, :supper)
-          + final_cheer(walk, :home)
+    == (last_row(walk, :home).kind == :far
+      and last_row(walk, :name).cheer()
+          + last_row(walk, :fear).cheer()
+          + last_row(walk, :supper).cheer()
+          + last_row(walk, :home).cheer()
         > 0)
 
   walk.ending() == :leaves_happily
 }
 
-// Returns the hand whose answer will finish in `goal`, when `passed` crossroads are behind us.
-fn bound_for(goal: Hand, route: Route, passed: Int) -> Hand {
-  var hand = goal
-  for at in reverse 0..crossroads_count {
-    if at >= passed { hand = hand.before(route[at]) }
-  }
-
-  hand
-}
-
-spec fn stir(hand: Hand, kind: Kind) -> Int {
-  match reaction(hand, kind) {
-    :sulk => -1
-    :swagger => 0
-    :giggle => 1
-  }
-}
-
-// The cheer that the remaining spins will add to an answer on its way to `goal`.
-spec fn still_to_gain(kind: Kind, goal: Hand, route: Route, passed: Int) -> Int {
-  if passed >= crossroads_count { return 0 }
-  stir(bound_for(goal, route, passed + 1), kind) + still_to_gain(kind, goal, route, passed + 1)
-}
-
-// The final cheer of new words that are aimed at `goal`.
+// The final cheer of new words that are aimed at `goal`. As they go into their hand, they stir the
+// same feeling as if the latest spin had brought them.
 spec fn worth(kind: Kind, goal: Hand, route: Route, passed: Int) -> Int {
-  stir(bound_for(goal, route, passed), kind) + still_to_gain(kind, goal, route, passed)
-}
-
-// The kind and the cheer of what `goal` will finally hold, if there are no more corrections.
-spec fn final_kind(walk: Walk, goal: Hand) -> Kind {
-  walk.ogre.holding(bound_for(goal, walk.route, walk.passed)).kind
-}
-
-spec fn final_cheer(walk: Walk, goal: Hand) -> Int {
-  memory = walk.ogre.holding(bound_for(goal, walk.route, walk.passed))
-  memory.fondness - memory.grudges + still_to_gain(memory.kind, goal, walk.route, walk.passed)
+  still_to_feel(:giggle, kind, goal, route, passed - 1)
+    - still_to_feel(:sulk, kind, goal, route, passed - 1)
 }
 
 fn cross(edit walk: Walk) {
@@ -91,8 +60,7 @@ fn cross(edit walk: Walk) {
     if (old walk).ogre.recall(key) is none { walk.ogre.recall(key) is none }
   }
 
-  claim every goal: Hand { final_kind(walk, goal) == final_kind(old walk, goal) }
-  claim every goal: Hand { final_cheer(walk, goal) == final_cheer(old walk, goal) }
+  claim ends_alike(walk, old walk)
 
   walk.cross()
 }
@@ -106,13 +74,34 @@ fn aim(edit walk: Walk, words: Phrase, kind: Kind, goal: Hand) {
     if key != words.key and (old walk).ogre.recall(key) is none { walk.ogre.recall(key) is none }
   }
 
-  claim final_kind(walk, goal) == kind
-  claim final_cheer(walk, goal) == worth(kind, goal, walk.route, walk.passed)
+  claim last_row(walk, goal).kind == kind
+  claim last_row(walk, goal).cheer() == worth(kind, goal, walk.route, walk.passed)
   claim every other: Hand {
-    other == goal or final_cheer(walk, other) == final_cheer(old walk, other)
+    other == goal or last_row(walk, other).cheer() == last_row(old walk, other).cheer()
   }
 
-  walk.correct(bound_for(goal, walk.route, walk.passed), Memory(words, kind))
+  proof no_two_goals_share_a_hand(walk.route, walk.passed)
+  walk.correct(hand_to_correct(walk, goal), Memory(words, kind))
+}
+
+// The recipe has to run, so it can't call `bound_for`, which is only for claims.
+fn hand_to_correct(walk: Walk, goal: Hand) -> Hand {
+  claim result == bound_for(goal, walk.route, walk.passed)
+
+  var hand = goal
+  for at in reverse walk.passed..crossroads_count {
+    invariant hand == bound_for(goal, walk.route, at)
+
+    hand = hand.before(walk.route[at])
+  }
+
+  hand
+}
+
+proof fn no_two_goals_share_a_hand(route: Route, passed: Int) {
+  claim every a: Hand, b: Hand {
+    a == b or bound_for(a, route, passed) != bound_for(b, route, passed)
+  }
 }
 
 proof fn recipe_adds_up(route: Route) {

@@ -61,6 +61,9 @@ pub fn Walk.cross(edit self) {
   claim @passed == old @passed + 1
   claim @may_correct == not @is_over()
 
+  // Walking on doesn't change where the walk will end up.
+  claim last_board.ends_alike(self, old self)
+
   @ogre.spin(@route[@passed], :crossroads(@passed + 1))
   @passed += 1
   @may_correct = @passed < crossroads_count
