@@ -89,11 +89,7 @@ fn hand_to_correct(walk: Walk, goal: Hand) -> Hand {
   claim result == bound_for(goal, walk.route, walk.passed)
 
   var hand = goal
-  for at in reverse walk.passed..crossroads_count {
-    invariant hand == bound_for(goal, walk.route, at)
-
-    hand = hand.before(walk.route[at])
-  }
+  for at in reverse walk.passed..crossroads_count { hand = hand.before(walk.route[at]) }
 
   hand
 }

@@ -40,6 +40,7 @@ fn played_out(start: Walk) -> Walk {
 
   var walk = start
   while not walk.is_over() {
+    // No spin changes where the walk will end up.
     invariant ends_alike(walk, start)
 
     walk.cross()
