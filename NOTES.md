@@ -93,6 +93,8 @@ These are the ones that neither SPEC.md nor README.md gives.
 - Hints are free, and count words that were put down, with their feelings. When Kadek advises such
   words, he quotes them and names the hand. If they'd be misread after it, as in `home in a pickle`,
   he also gives a line to type, with the words in square brackets.
+- When put-down words would do equally well, for a hint or for `what about`, those that were first
+  put down come first. Words keep that place if I say them again, unless I then fix their spelling.
 
 ### Talk
 
