@@ -4,21 +4,21 @@ import unicode
 // Each column is one set of marks.
 // - is_padding: it's trimmed from a word that's being matched, and from the ends of an answer.
 // - is_closing: it may follow a command, `hint`, a way to walk on or a sort in brackets.
-// - is_trailing: it may stand beside the question mark at the end of a question.
+// - may_trail: it may stand beside the question mark at the end of a question.
 // - is_punctuation: at either end of a word, it makes no new words, though it may be quoted back.
-table Mark          | is_padding: Bool | is_closing: Bool | is_trailing: Bool | is_punctuation: Bool {
-  plain_space       | true             | true             | true              | true
-  other_blank       | false            | true             | true              | false
-  stop              | true             | true             | false             | true
-  wide_stop         | false            | true             | false             | true
-  exclamation       | true             | true             | true              | true
-  wide_exclamation  | false            | true             | true              | true
-  question          | true             | true             | true              | true
-  wide_question     | false            | true             | true              | true
-  double_quote      | true             | true             | true              | true
-  other_quote       | false            | false            | true              | true
-  other_punctuation | false            | false            | false             | true
-  no_mark           | false            | false            | false             | false
+table Mark          | is_padding: Bool | is_closing: Bool | may_trail: Bool | is_punctuation: Bool {
+  plain_space       | true             | true             | true            | true
+  other_blank       | false            | true             | true            | false
+  stop              | true             | true             | false           | true
+  wide_stop         | false            | true             | false           | true
+  exclamation       | true             | true             | true            | true
+  wide_exclamation  | false            | true             | true            | true
+  question          | true             | true             | true            | true
+  wide_question     | false            | true             | true            | true
+  double_quote      | true             | true             | true            | true
+  other_quote       | false            | false            | true            | true
+  other_punctuation | false            | false            | false           | true
+  no_mark           | false            | false            | false           | false
 }
 
 fn mark_of(c: Char) -> Mark {
@@ -59,7 +59,7 @@ pub fn is_question(line: Str) -> Bool { before_question_mark(line) is not none }
 
 // Returns none unless the line ends in a question mark, apart from any marks that may trail one.
 pub fn before_question_mark(line: Str) -> Str? {
-  (asked, ending) = unicode.split_suffix_where(line, c => mark_of(c).is_trailing)
+  (asked, ending) = unicode.split_suffix_where(line, c => mark_of(c).may_trail)
   if ending.chars.any(is_question_mark) { asked } else { none }
 }
 

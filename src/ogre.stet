@@ -174,6 +174,8 @@ pub fn Ogre.respell(edit self, hand: Hand, phrase: Phrase) {
   claim @is_respelling_of(old self, hand, phrase)
 
   misspelled = replace(edit @held[Int(hand)], @holding(hand).respelled(phrase))
+
+  // If the words are put down again, they go last, as any that were never put down would.
   @spare_order.retain(key => key != misspelled.phrase.key)
 }
 
